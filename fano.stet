@@ -2,3 +2,10 @@
 // satellite frames.
 
 pub module
+
+import ./code
+
+pub type Code = code.Code
+
+// The usual choice of code, with a constraint length of 32.
+pub const layland_lushbaugh: Code = code.layland_lushbaugh
