@@ -3,10 +3,13 @@
 
 pub module
 
+import ./channel
 import ./code
 import ./frame
 
 pub type Code = code.Code
+pub type Channel = channel.Channel
+pub type BadChannel = channel.BadChannel
 
 // The usual choice of code, with a constraint length of 32.
 pub const layland_lushbaugh: Code = code.layland_lushbaugh
