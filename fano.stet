@@ -6,10 +6,13 @@ pub module
 import ./channel
 import ./code
 import ./frame
+import ./metric
 
 pub type Code = code.Code
 pub type Channel = channel.Channel
 pub type BadChannel = channel.BadChannel
+pub type Metric = metric.Metric
+pub type Spacing = metric.Spacing
 
 // The usual choice of code, with a constraint length of 32.
 pub const layland_lushbaugh: Code = code.layland_lushbaugh
