@@ -1,0 +1,67 @@
+import random
+import ./channel { Channel }
+import ./code { layland_lushbaugh }
+import ./metric { Spacing }
+import ./textbook
+
+fn Search.path(self) -> List<Bool> { @nodes[..@depth].map(node => node.history & 1 == 1) }
+
+fn expect_textbook_moves(generators: [u64; 2], metric: Metric, soft: [i8], limit: Size) {
+  code = Code.of(generators[0], generators[1]) else panic("a generator is odd")
+  gains = List.filled_by(soft.size / 2, i => metric.gains(soft[2 * i], soft[2 * i + 1]))
+  tree = textbook.Tree { generators, gains, tail: code.constraint_length() - 1 }
+  expected = textbook.search(tree, metric.threshold_step(), limit)
+
+  var search = Search.new(code, metric, soft)
+  search.run(limit)
+  Effort { steps, retreats, lowerings } = search.effort
+  expect textbook.Run { path: search.path(), steps, retreats, lowerings } == expected
+}
+
+test "a clean signal takes one step for each bit" (code: Code, message: List<u8>) {
+  soft = code.convolve(message).map(bit => if bit { i8(32) } else { i8(-32) })
+  var search = Search.new(code, Metric.new(Channel.at_db(3.0)), soft)
+  search.run(1_000_000)
+  expect search.effort == Effort { steps: soft.size / 2 }
+  expect search.message() == message
+}
+
+test "it backs out of a wrong turn" {
+  message: [u8] = "beacon"
+  var soft = layland_lushbaugh.convolve(message).map(bit => if bit { i8(32) } else { i8(-32) })
+
+  // Both bits of one symbol are wrong, so the wrong branch looks perfect.
+  (soft[20], soft[21]) = (-soft[20], -soft[21])
+  var search = Search.new(layland_lushbaugh, Metric.new(Channel.at_db(3.0)), soft)
+  search.run(11)
+  expect search.path()[10] != (message[1] & 0b0010_0000 != 0)
+  search.run(10_000)
+  expect search.message() == message
+  expect search.effort.retreats > 0 and search.effort.lowerings > 0
+}
+
+test "on a faint signal, it moves as the textbook does" (first: u64, second: u64, seed: u32) {
+  var rng = random.new(seed)
+  generators = [first | 1, second]
+  code = Code.of(generators[0], generators[1]) else panic("a generator is odd")
+  channel = Channel.at_db(4.0 * rng.float() - 1.0)
+  soft = channel.transmit(code.convolve(rng.bytes(rng.below(10))), edit rng)
+  expect_textbook_moves(generators, Metric.new(channel, u8(rng.between(1, 6))), soft, 2000)
+}
+
+// Generated soft bits have many ties and extremes, and the short code lets the search finish.
+test "on any soft bits, it moves as the textbook does" (pairs: List<[i8; 2]>, spacing: Spacing) {
+  soft = (pairs + [[0, 0], [0, 0]]).flat_map(pair => copy pair[..])
+  expect_textbook_moves([0b110, 0b101], Metric.new(Channel.at_db(2.0), spacing), soft, 2000)
+}
+
+test "pauses leave no trace" (seed: u32, limits: List<u8>) {
+  var rng = random.new(seed)
+  channel = Channel.at_db(1.0)
+  soft = channel.transmit(layland_lushbaugh.convolve(rng.bytes(8)), edit rng)
+  var paused = Search.new(layland_lushbaugh, Metric.new(channel), soft)
+  var straight = copy paused
+  for limit in limits { paused.run(limit) }
+  straight.run(limits.sum(limit => Int(limit)))
+  expect paused == straight
+}
