@@ -5,14 +5,20 @@ pub module
 
 import ./channel
 import ./code
+import ./decoder
 import ./frame
 import ./metric
+import ./search
 
 pub type Code = code.Code
 pub type Channel = channel.Channel
 pub type BadChannel = channel.BadChannel
 pub type Metric = metric.Metric
 pub type Spacing = metric.Spacing
+pub type Decoder = decoder.Decoder
+pub type BadFrameSize = decoder.BadFrameSize
+pub type Outcome = decoder.Outcome
+pub type Effort = search.Effort
 
 // The usual choice of code, with a constraint length of 32.
 pub const layland_lushbaugh: Code = code.layland_lushbaugh

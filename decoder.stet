@@ -1,0 +1,40 @@
+// Decodes one frame, for as many steps at a time as its caller allows.
+
+import ./code { Code }
+import ./frame
+import ./metric { Metric }
+import ./search { Effort, Search }
+
+pub type Outcome =
+  | released(List<u8>)  // The telemetry, whose checksum is valid.
+  | bad_checksum        // The search reached the end by a wrong path. More steps won't help.
+  | unfinished          // The search hasn't reached the end. More steps may help.
+
+// No frame of this code has this many soft bits.
+pub data BadFrameSize { soft_bits: Size }
+
+BadFrameSize is Shown {
+  fn text(self) -> Text { "no frame of this code has {@soft_bits} soft bits" }
+}
+
+pub type Decoder { search: Search }
+
+// `soft` has exactly one frame's soft bits, and its size says how much telemetry there is. This is
+// all the memory that the search will need.
+pub fn Decoder.new(code: Code, metric: Metric, soft: [i8]) -> Decoder fails BadFrameSize {
+  if frame.message_size(code, soft.size) is none { fail BadFrameSize { soft_bits: soft.size } }
+  Decoder { search: Search.new(code, metric, soft) }
+}
+
+// Takes `limit` more steps, or fewer if the frame finishes. Call it again to resume.
+pub fn Decoder.run(edit self, limit: Size) { @search.run(limit) }
+
+pub fn Decoder.is_finished(self) -> Bool { @search.is_finished() }
+
+pub fn Decoder.effort(self) -> Effort { @search.effort }
+
+pub fn Decoder.outcome(self) -> Outcome {
+  if not @is_finished() { return :unfinished }
+  telemetry = frame.checked_telemetry(@search.message()) else return :bad_checksum
+  :released(telemetry)
+}
