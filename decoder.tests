@@ -11,7 +11,7 @@ test "a clean frame is released, whatever its code" (code: Code, telemetry: List
 }
 
 test "a frame is unfinished until its last step, and then takes no more" {
-  var decoder = clean("hi")
+  var decoder = clean("hi").decoder()
   decoder.run(0)
   expect decoder.outcome() == :unfinished and decoder.effort().steps == 0
   decoder.run(78)
@@ -23,13 +23,13 @@ test "a frame is unfinished until its last step, and then takes no more" {
 }
 
 test "a frame with a bad checksum isn't released" {
-  var decoder = corrupt()
+  var decoder = corrupt().decoder()
   decoder.run(10_000)
   expect decoder.outcome() == :bad_checksum
 }
 
 test "a hopeless frame uses its limit, and is unfinished" {
-  var decoder = hopeless(32)
+  var decoder = hopeless(32).decoder()
   decoder.run(50_000)
   expect decoder.outcome() == :unfinished and decoder.effort().steps == 50_000
 }
@@ -53,7 +53,7 @@ test "nearly all frames are recovered at 2.5 dB, and none wrongly" {
   var rng = random.new(7), released = 0
   for seed in 0..100 {
     telemetry = rng.bytes(32)
-    var decoder = heard(telemetry, 2.5, seed)
+    var decoder = heard(telemetry, 2.5, seed).decoder()
     decoder.run(100_000)
     if decoder.outcome() is :released(decoded) {
       expect decoded == telemetry
@@ -76,7 +76,7 @@ test "a crash of static and a fade are corrected" {
 }
 
 test "pausing a frame changes neither its outcome nor its effort" {
-  var straight = heard("a faint beacon", 1.5, each(0..8))
+  var straight = heard("a faint beacon", 1.5, each(0..8)).decoder()
   var paused = copy straight
   straight.run(20_000)
   turn = each(1, 8, 625)

@@ -8,6 +8,7 @@ import ./code
 import ./decoder
 import ./frame
 import ./metric
+import ./scheduler
 import ./search
 
 pub type Code = code.Code
@@ -19,6 +20,9 @@ pub type Decoder = decoder.Decoder
 pub type BadFrameSize = decoder.BadFrameSize
 pub type Outcome = decoder.Outcome
 pub type Effort = search.Effort
+pub type Scheduler = scheduler.Scheduler
+pub type StepsPerBit = scheduler.StepsPerBit
+pub type Report = scheduler.Report
 
 // The usual choice of code, with a constraint length of 32.
 pub const layland_lushbaugh: Code = code.layland_lushbaugh

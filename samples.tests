@@ -1,4 +1,4 @@
-// Frames for the tests to decode.
+// Frames for the tests to decode. They all use Layland and Lushbaugh's code.
 
 import random
 import ./channel { Channel }
@@ -7,26 +7,30 @@ import ./decoder { Decoder }
 import ./frame
 import ./metric { Metric }
 
+pub data Sample { metric: Metric, soft: List<i8> }
+
+pub fn Sample.decoder(self) -> Decoder { Decoder.new(layland_lushbaugh, @metric, @soft) }
+
 // The telemetry, as it's heard through a channel with this Eb/N0.
-pub fn heard(telemetry: [u8], db: F64, seed: Int = 0) -> Decoder {
-  var rng = random.new(seed)
-  channel = Channel.at_db(db)
-  soft = channel.transmit(frame.encode(layland_lushbaugh, telemetry), edit rng)
-  Decoder.new(layland_lushbaugh, Metric.new(channel), soft)
+pub fn heard(telemetry: [u8], db: F64, seed: Int = 0) -> Sample {
+  transmit(frame.encode(layland_lushbaugh, telemetry), db, seed)
 }
 
 // A frame that takes one step for each bit.
-pub fn clean(telemetry: [u8]) -> Decoder { heard(telemetry, 30.0) }
+pub fn clean(telemetry: [u8]) -> Sample { heard(telemetry, 30.0) }
 
 // A frame that's far too faint to finish.
-pub fn hopeless(telemetry_size: Size, seed: Int = 0) -> Decoder {
+pub fn hopeless(telemetry_size: Size, seed: Int = 0) -> Sample {
   heard(List.filled(telemetry_size, u8(0x55)), -8.0, seed)
 }
 
 // A clean frame whose checksum was wrong when it was sent.
-pub fn corrupt() -> Decoder {
-  var rng = random.new(0)
-  channel = Channel.at_db(30.0)
-  soft = channel.transmit(layland_lushbaugh.convolve("telemetry????"), edit rng)
-  Decoder.new(layland_lushbaugh, Metric.new(channel), soft)
+pub fn corrupt() -> Sample {
+  transmit(layland_lushbaugh.convolve("telemetry????"), 30.0, 0)
+}
+
+fn transmit(bits: [Bool], db: F64, seed: Int) -> Sample {
+  var rng = random.new(seed)
+  channel = Channel.at_db(db)
+  Sample { metric: Metric.new(channel), soft: channel.transmit(bits, edit rng) }
 }

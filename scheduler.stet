@@ -1,0 +1,89 @@
+// Shares a budget of steps among frames, so that the easy ones finish first.
+//
+// Nobody can tell how hard a frame is without searching it, but the longer that one has resisted,
+// the longer it's likely to go on. So frames get turns, and the next turn goes to the frame that
+// will have had the fewest steps by the end of it. A turn is in proportion to its frame's length,
+// and is enough for a clean frame to finish. With shorter turns, a tight budget could be spread so
+// thinly that nothing finished.
+
+import ./code { Code }
+import ./decoder { BadFrameSize, Decoder, Outcome }
+import ./metric { Metric }
+import ./search { Effort }
+
+// `id` is what `add` returned for the frame.
+pub data Report { id: Size, outcome: Outcome, effort: Effort }
+
+// The steps in a turn, for each bit of a frame's message and tail. A clean frame needs one.
+pub type StepsPerBit = u16 where it >= 1
+
+// `turn_end` is the decoder's step count at which its turn ends. A turn that the budget cuts short
+// is carried on later, so it makes no difference how a budget is split up.
+type Job { id: Size, turn_size: Size, turn_end: Int, decoder: Decoder }
+
+pub type Scheduler {
+  steps_per_bit: StepsPerBit,
+  waiting: Heap<Job>,
+  next_id: Size = 0,
+
+  // The steps that all frames have taken, including those that have left.
+  pub readonly spent: Int = 0,
+}
+
+pub fn Scheduler.new(steps_per_bit: StepsPerBit = 4) -> Scheduler {
+  Scheduler { steps_per_bit, waiting: Heap() }
+}
+
+// Queues a frame and returns its id. Ids count up from 0.
+pub fn Scheduler.add(edit self, code: Code, metric: Metric, soft: [i8]) -> Size fails BadFrameSize {
+  decoder = Decoder.new(code, metric, soft)
+  id = @next_id
+  turn_size = Int(@steps_per_bit) * (soft.size / 2)
+  @next_id += 1
+  @waiting.push(Job { id, turn_size, turn_end: turn_size, decoder }, goes_before)
+  id
+}
+
+// Takes `budget` steps, or fewer if every frame finishes. Returns the frames that finished, in the
+// order that they did. The others are paused, and the next call resumes them.
+pub fn Scheduler.run(edit self, budget: Size) -> List<Report> {
+  var finished = List<Report>(), left = budget
+  while left > 0 {
+    var job = @waiting.pop(goes_before) else break
+    taken = job.take_turn(left)
+    left -= taken
+    @spent += taken
+    if job.decoder.is_finished() {
+      finished.push(job.report())
+    } else {
+      @waiting.push(job, goes_before)
+    }
+  }
+
+  finished
+}
+
+// Reports the frames that are still waiting, in order of their ids.
+pub fn Scheduler.unfinished(self) -> List<Report> {
+  var reports = @waiting.unordered().map(job => job.report())
+  reports.sort_by(report => report.id)
+  reports
+}
+
+fn goes_before(a: Job, b: Job) -> Bool {
+  a.turn_end < b.turn_end or (a.turn_end == b.turn_end and a.id < b.id)
+}
+
+// Runs the rest of the job's turn, or `limit` steps if that's less. Returns the steps that it took.
+fn Job.take_turn(edit self, limit: Size) -> Size {
+  before = @steps()
+  @decoder.run(min(@turn_end - before, limit))
+  if @steps() == @turn_end { @turn_end += @turn_size }
+  @steps() - before
+}
+
+fn Job.steps(self) -> Int { @decoder.effort().steps }
+
+fn Job.report(self) -> Report {
+  Report { id: @id, outcome: @decoder.outcome(), effort: @decoder.effort() }
+}
