@@ -70,6 +70,23 @@ pub fn Scheduler.unfinished(self) -> List<Report> {
   reports
 }
 
+// Drops the waiting frames that have had at least `min_steps`, which by default is all of them.
+// Reports them as unfinished, in order of their ids. A station that keeps adding frames needs this,
+// since a frame of pure noise would otherwise wait forever.
+pub fn Scheduler.give_up(edit self, min_steps: Size = 0) -> List<Report> {
+  var dropped = List<Report>()
+  for job in take replace(edit @waiting, Heap()).into_list() {
+    if job.steps() >= min_steps {
+      dropped.push(job.report())
+    } else {
+      @waiting.push(job, goes_before)
+    }
+  }
+
+  dropped.sort_by(report => report.id)
+  dropped
+}
+
 fn goes_before(a: Job, b: Job) -> Bool {
   a.turn_end < b.turn_end or (a.turn_end == b.turn_end and a.id < b.id)
 }

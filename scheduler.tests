@@ -71,3 +71,63 @@ test "it makes no difference how a budget is split up" (seed: u32, budgets: List
   expect reports == at_once.run(budgets.sum(budget => Int(budget)))
   expect in_parts.unfinished() == at_once.unfinished()
 }
+
+test "giving up drops just the frames that have had enough steps" {
+  var scheduler = scheduler_of([hopeless(2, 1), hopeless(2, 2), hopeless(2, 3)])
+  _ = scheduler.run(316 + 100)
+  expect scheduler.give_up(317) == []
+  expect steps(scheduler.give_up(100)) == [316, 100]
+  expect scheduler.give_up() == [Report { id: 2, outcome: :unfinished, effort: Effort {} }]
+  expect scheduler.unfinished() == [] and scheduler.spent == 416
+}
+
+// A plain scheduler, which chooses a frame afresh for every step.
+data Entry { id: Size, turn: Int, decoder: Decoder }
+data Model { entries: List<Entry> = [], added: Size = 0, spent: Int = 0 }
+
+fn Entry.report(self) -> Report {
+  Report { id: @id, outcome: @decoder.outcome(), effort: @decoder.effort() }
+}
+
+fn Model.run(edit self, budget: Size) -> List<Report> {
+  var finished = List<Report>()
+  for _ in 0..budget {
+    at = @entries.find_min_by(e => ((e.decoder.effort().steps / e.turn + 1) * e.turn, e.id))
+      else break
+    @entries[at].decoder.run(1)
+    @spent += 1
+    if @entries[at].decoder.is_finished() { finished.push(@entries.remove(at).report()) }
+  }
+
+  finished
+}
+
+type Strength = strong | faint | fainter | lost
+type Action = add(Strength, u8) | run(u8) | give_up(u8)
+type Actions = List<Action> where it.size <= 30
+
+test "it agrees with a plain scheduler" (actions: Actions, is_patient: Bool) {
+  steps_per_bit = if is_patient { u16(3) } else { u16(1) }
+  var scheduler = Scheduler.new(steps_per_bit), model = Model {}
+  for action in actions {
+    match action {
+      :add(strength, seed) => {
+        size = Int(seed) % 3
+        sample = heard(List.filled(size, seed), [9.0, 2.5, 1.0, -8.0][Int(strength)], seed)
+        expect scheduler.add_sample(sample) == model.added
+        turn = Int(steps_per_bit) * (8 * size + 32 + 31)
+        model.entries.push(Entry { id: model.added, turn, decoder: sample.decoder() })
+        model.added += 1
+      }
+      :run(n) => expect scheduler.run(3 * Int(n)) == model.run(3 * Int(n))
+      :give_up(n) => {
+        reports = model.entries.map(entry => entry.report())
+        expect scheduler.give_up(n) == reports.filter(report => report.effort.steps >= n)
+        model.entries.retain(entry => entry.decoder.effort().steps < n)
+      }
+    }
+
+    expect scheduler.unfinished() == model.entries.map(entry => entry.report())
+    expect scheduler.spent == model.spent
+  }
+}
