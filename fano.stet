@@ -34,3 +34,16 @@ pub fn encode(code: Code, telemetry: [u8]) -> List<Bool> { frame.encode(code, te
 pub fn frame_size(code: Code, telemetry_size: Size) -> Int {
   frame.frame_size(code, telemetry_size)
 }
+
+// Decodes frames that were heard on one channel, in at most `budget` steps altogether. Each frame
+// gets one report, whose id is the frame's position. They come in the order that the frames
+// finished, and then the unfinished ones follow. If any frame has an impossible size, this fails
+// before it takes a step.
+pub fn decode_all(code: Code, metric: Metric, frames: [List<i8>], budget: Size) -> List<Report>
+    fails BadFrameSize {
+  var queue = Scheduler.new()
+  for soft in frames { _ = queue.add(code, metric, soft) }
+  var reports = queue.run(budget)
+  reports.append(queue.give_up())
+  reports
+}

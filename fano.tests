@@ -1,0 +1,67 @@
+import random
+
+test "a pass of easy, faint and hopeless frames" {
+  var rng = random.new(1)
+  frames = [(-6.0, "lost"), (-1.0, "faint"), (9.0, "clear")].map(((db, text)) => {
+    Channel.at_db(db).transmit(encode(layland_lushbaugh, text), edit rng)
+  })
+
+  reports = decode_all(layland_lushbaugh, Metric.new(Channel.at_db(2.0)), frames, 20_000)
+  expect reports.map(report => (report.id, report.outcome))
+    == [(2, :released(copy "clear".bytes)), (1, :released(copy "faint".bytes)), (0, :unfinished)]
+
+  // The faint frame was overtaken because it needed more than its first turn.
+  expect reports[1].effort.steps > 4 * 103
+  expect reports.sum(report => report.effort.steps) == 20_000
+}
+
+test "no frames, or no budget" {
+  metric = Metric.new(Channel.at_db(2.0))
+  silence = List.filled(frame_size(layland_lushbaugh, 8), i8(0))
+  expect decode_all(layland_lushbaugh, metric, [], 1000) == []
+  expect decode_all(layland_lushbaugh, metric, [silence], 0)
+    == [Report { id: 0, outcome: :unfinished, effort: Effort {} }]
+}
+
+test "a frame of an impossible size is refused" {
+  metric = Metric.new(Channel.at_db(2.0))
+  expect decode_all(layland_lushbaugh, metric, [[1, 2, 3]], 1000) fails BadFrameSize {
+    soft_bits: 3,
+  }
+
+  expect "{BadFrameSize { soft_bits: 3 }}" == "no frame of this code has 3 soft bits"
+}
+
+// With a code this weak, noise often leads the search to the end by a wrong path.
+test "a wrong path is never released" {
+  var rng = random.new(5)
+  weak = Code.of(0b111, 0b101) else panic("the generators are odd")
+  link = Channel.at_db(2.0)
+  sent = List.filled_by(100, _ => rng.bytes(8))
+  frames = sent.map(telemetry => link.transmit(encode(weak, telemetry), edit rng))
+  reports = decode_all(weak, Metric.new(link), frames, 1_000_000)
+  expect reports.count(report => report.outcome is :bad_checksum) >= 20
+  expect reports.count(report => report.outcome is :released(_)) >= 20
+  for report in reports {
+    if report.outcome is :released(telemetry) { expect telemetry == sent[report.id] }
+  }
+}
+
+test "each frame ends up as it would alone, and the budget is kept" (seed: u32, budget: u16) {
+  var rng = random.new(seed)
+  taps = Code.of(rng.next() | 1, rng.next()) else panic("a generator is odd")
+  link = Channel.at_db(3.0 * rng.float())
+  scoring = Metric.new(link)
+  frames = List.filled_by(6, size => link.transmit(encode(taps, rng.bytes(size)), edit rng))
+  reports = decode_all(taps, scoring, frames, budget)
+  expect reports.map(report => report.id).sorted() == [0, 1, 2, 3, 4, 5]
+
+  spent = reports.sum(report => report.effort.steps)
+  expect spent <= budget
+  if reports.any(report => report.outcome is :unfinished) { expect spent == budget }
+  for report in reports {
+    var alone = Decoder.new(taps, scoring, frames[report.id])
+    alone.run(report.effort.steps)
+    expect report.outcome == alone.outcome() and report.effort == alone.effort()
+  }
+}
