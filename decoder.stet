@@ -22,12 +22,20 @@ pub type Decoder { search: Search }
 // `soft` has exactly one frame's soft bits, and its size says how much telemetry there is. This is
 // all the memory that the search will need.
 pub fn Decoder.new(code: Code, metric: Metric, soft: [i8]) -> Decoder fails BadFrameSize {
+  claim if succeeds { result.effort().steps == 0 and not result.is_finished() }
+
   if frame.message_size(code, soft.size) is none { fail BadFrameSize { soft_bits: soft.size } }
   Decoder { search: Search.new(code, metric, soft) }
 }
 
 // Takes `limit` more steps, or fewer if the frame finishes. Call it again to resume.
-pub fn Decoder.run(edit self, limit: Size) { @search.run(limit) }
+pub fn Decoder.run(edit self, limit: Size) {
+  claim 0 <= @effort().steps - (old self).effort().steps <= limit
+  claim @is_finished() or @effort().steps == (old self).effort().steps + limit
+  claim never allocates
+
+  @search.run(limit)
+}
 
 pub fn Decoder.is_finished(self) -> Bool { @search.is_finished() }
 

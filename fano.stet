@@ -41,8 +41,15 @@ pub fn frame_size(code: Code, telemetry_size: Size) -> Int {
 // before it takes a step.
 pub fn decode_all(code: Code, metric: Metric, frames: [List<i8>], budget: Size) -> List<Report>
     fails BadFrameSize {
+  claim if succeeds { result.sum(report => report.effort.steps) <= budget }
+
   var queue = Scheduler.new()
-  for soft in frames { _ = queue.add(code, metric, soft) }
+  for soft in frames {
+    invariant queue.spent == 0 and queue.waiting_steps() == 0
+
+    _ = queue.add(code, metric, soft)
+  }
+
   var reports = queue.run(budget)
   reports.append(queue.give_up())
   reports

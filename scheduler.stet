@@ -20,6 +20,7 @@ pub type StepsPerBit = u16 where it >= 1
 // `turn_end` is the decoder's step count at which its turn ends. A turn that the budget cuts short
 // is carried on later, so it makes no difference how a budget is split up.
 type Job { id: Size, turn_size: Size, turn_end: Int, decoder: Decoder }
+  claim @turn_size > 0 and 0 <= @decoder.effort().steps < @turn_end
 
 pub type Scheduler {
   steps_per_bit: StepsPerBit,
@@ -31,11 +32,15 @@ pub type Scheduler {
 }
 
 pub fn Scheduler.new(steps_per_bit: StepsPerBit = 4) -> Scheduler {
+  claim result.spent == 0 and result.waiting_steps() == 0
+
   Scheduler { steps_per_bit, waiting: Heap() }
 }
 
 // Queues a frame and returns its id. Ids count up from 0.
 pub fn Scheduler.add(edit self, code: Code, metric: Metric, soft: [i8]) -> Size fails BadFrameSize {
+  claim @spent == old @spent and @waiting_steps() == (old self).waiting_steps()
+
   decoder = Decoder.new(code, metric, soft)
   id = @next_id
   turn_size = Int(@steps_per_bit) * (soft.size / 2)
@@ -47,8 +52,18 @@ pub fn Scheduler.add(edit self, code: Code, metric: Metric, soft: [i8]) -> Size 
 // Takes `budget` steps, or fewer if every frame finishes. Returns the frames that finished, in the
 // order that they did. The others are paused, and the next call resumes them.
 pub fn Scheduler.run(edit self, budget: Size) -> List<Report> {
+  claim 0 <= @spent - old @spent <= budget
+  claim @spent == old @spent + budget or @is_idle()
+
+  // Every step that any frame takes is counted in `spent`.
+  claim total_steps(result) + @waiting_steps() == (old self).waiting_steps() + @spent - old @spent
+
   var finished = List<Report>(), left = budget
   while left > 0 {
+    invariant left <= budget and @spent == old @spent + budget - left
+    invariant total_steps(finished) + @waiting_steps() == (old self).waiting_steps() + budget - left
+    decreases (left, @waiting.size)
+
     var job = @waiting.pop(goes_before) else break
     taken = job.take_turn(left)
     left -= taken
@@ -63,6 +78,9 @@ pub fn Scheduler.run(edit self, budget: Size) -> List<Report> {
   finished
 }
 
+// Whether no frame is waiting.
+pub fn Scheduler.is_idle(self) -> Bool { @waiting.is_empty() }
+
 // Reports the frames that are still waiting, in order of their ids.
 pub fn Scheduler.unfinished(self) -> List<Report> {
   var reports = @waiting.unordered().map(job => job.report())
@@ -74,8 +92,17 @@ pub fn Scheduler.unfinished(self) -> List<Report> {
 // Reports them as unfinished, in order of their ids. A station that keeps adding frames needs this,
 // since a frame of pure noise would otherwise wait forever.
 pub fn Scheduler.give_up(edit self, min_steps: Size = 0) -> List<Report> {
+  claim @spent == old @spent
+  claim total_steps(result) + @waiting_steps() == (old self).waiting_steps()
+  claim if min_steps == 0 { @is_idle() }
+
   var dropped = List<Report>()
-  for job in take replace(edit @waiting, Heap()).into_list() {
+  jobs = replace(edit @waiting, Heap()).into_list()
+  spec all_jobs = jobs
+  for at, job in take jobs {
+    invariant total_steps(dropped) + @waiting_steps() == all_jobs[..at].sum(job => job.steps())
+    invariant if min_steps == 0 { @is_idle() }
+
     if job.steps() >= min_steps {
       dropped.push(job.report())
     } else {
@@ -93,9 +120,12 @@ fn goes_before(a: Job, b: Job) -> Bool {
 
 // Runs the rest of the job's turn, or `limit` steps if that's less. Returns the steps that it took.
 fn Job.take_turn(edit self, limit: Size) -> Size {
+  claim result == @steps() - (old self).steps() and result <= limit
+  claim result > 0 or limit == 0 or @decoder.is_finished()
+
   before = @steps()
   @decoder.run(min(@turn_end - before, limit))
-  if @steps() == @turn_end { @turn_end += @turn_size }
+  if @decoder.effort().steps == @turn_end { @turn_end += @turn_size }
   @steps() - before
 }
 
@@ -104,3 +134,9 @@ fn Job.steps(self) -> Int { @decoder.effort().steps }
 fn Job.report(self) -> Report {
   Report { id: @id, outcome: @decoder.outcome(), effort: @decoder.effort() }
 }
+
+// The claims above use these definitions, which are never compiled.
+
+pub spec fn total_steps(reports: [Report]) -> Int { reports.sum(report => report.effort.steps) }
+
+pub spec fn Scheduler.waiting_steps(self) -> Int { @waiting.items().sum(job => job.steps()) }

@@ -62,7 +62,13 @@ internal fn Search.is_finished(self) -> Bool { @depth >= @nodes.size }
 // Takes `limit` steps, or fewer if it reaches the end. It's a `simd fn` only so that a parity is
 // one instruction on processors that have it.
 internal simd fn Search.run(edit self, limit: Size) {
-  for _ in 0..limit {
+  claim 0 <= @effort.steps - old @effort.steps <= limit
+  claim @is_finished() or @effort.steps == old @effort.steps + limit
+  claim never allocates
+
+  for taken in 0..limit {
+    invariant @effort.steps == old @effort.steps + taken
+
     if @is_finished() { break }
     @step()
   }
