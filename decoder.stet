@@ -42,6 +42,8 @@ pub fn Decoder.is_finished(self) -> Bool { @search.is_finished() }
 pub fn Decoder.effort(self) -> Effort { @search.effort }
 
 pub fn Decoder.outcome(self) -> Outcome {
+  claim (result is :unfinished) == not @is_finished()
+
   if not @is_finished() { return :unfinished }
   telemetry = frame.checked_telemetry(@search.message()) else return :bad_checksum
   :released(telemetry)

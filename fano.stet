@@ -42,10 +42,21 @@ pub fn frame_size(code: Code, telemetry_size: Size) -> Int {
 pub fn decode_all(code: Code, metric: Metric, frames: [List<i8>], budget: Size) -> List<Report>
     fails BadFrameSize {
   claim if succeeds { result.sum(report => report.effort.steps) <= budget }
+  claim if succeeds {
+    every id: Int {
+      scheduler.times_reported(result, id) == Int(0 <= id < frames.size)
+    }
+  }
+
+  // A frame is only left unfinished if the whole budget was used.
+  claim if succeeds and result.any(report => report.outcome is :unfinished) {
+    result.sum(report => report.effort.steps) == budget
+  }
 
   var queue = Scheduler.new()
-  for soft in frames {
-    invariant queue.spent == 0 and queue.waiting_steps() == 0
+  for at, soft in frames {
+    invariant queue.spent == 0 and queue.waiting_steps() == 0 and queue.next_id == at
+    invariant every id: Int { queue.times_waiting(id) == Int(0 <= id < at) }
 
     _ = queue.add(code, metric, soft)
   }

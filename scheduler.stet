@@ -25,14 +25,16 @@ type Job { id: Size, turn_size: Size, turn_end: Int, decoder: Decoder }
 pub type Scheduler {
   steps_per_bit: StepsPerBit,
   waiting: Heap<Job>,
-  next_id: Size = 0,
+  internal readonly next_id: Size = 0,
 
   // The steps that all frames have taken, including those that have left.
   pub readonly spent: Int = 0,
 }
+  claim every job in @waiting.items() { not job.decoder.is_finished() }
 
 pub fn Scheduler.new(steps_per_bit: StepsPerBit = 4) -> Scheduler {
   claim result.spent == 0 and result.waiting_steps() == 0
+  claim result.is_idle() and result.next_id == 0
 
   Scheduler { steps_per_bit, waiting: Heap() }
 }
@@ -40,6 +42,10 @@ pub fn Scheduler.new(steps_per_bit: StepsPerBit = 4) -> Scheduler {
 // Queues a frame and returns its id. Ids count up from 0.
 pub fn Scheduler.add(edit self, code: Code, metric: Metric, soft: [i8]) -> Size fails BadFrameSize {
   claim @spent == old @spent and @waiting_steps() == (old self).waiting_steps()
+  claim if succeeds { result == old @next_id and @next_id == result + 1 }
+  claim every id: Int {
+    @times_waiting(id) == (old self).times_waiting(id) + Int(succeeds and id == result)
+  }
 
   decoder = Decoder.new(code, metric, soft)
   id = @next_id
@@ -58,10 +64,22 @@ pub fn Scheduler.run(edit self, budget: Size) -> List<Report> {
   // Every step that any frame takes is counted in `spent`.
   claim total_steps(result) + @waiting_steps() == (old self).waiting_steps() + @spent - old @spent
 
+  // A frame is either reported or still waiting, and only a finished one is reported.
+  claim every id: Int {
+    times_reported(result, id) + @times_waiting(id) == (old self).times_waiting(id)
+  }
+
+  claim every report in result { report.outcome is not :unfinished }
+
   var finished = List<Report>(), left = budget
   while left > 0 {
     invariant left <= budget and @spent == old @spent + budget - left
     invariant total_steps(finished) + @waiting_steps() == (old self).waiting_steps() + budget - left
+    invariant every id: Int {
+      times_reported(finished, id) + @times_waiting(id) == (old self).times_waiting(id)
+    }
+
+    invariant every report in finished { report.outcome is not :unfinished }
     decreases (left, @waiting.size)
 
     var job = @waiting.pop(goes_before) else break
@@ -83,6 +101,9 @@ pub fn Scheduler.is_idle(self) -> Bool { @waiting.is_empty() }
 
 // Reports the frames that are still waiting, in order of their ids.
 pub fn Scheduler.unfinished(self) -> List<Report> {
+  claim every id: Int { times_reported(result, id) == @times_waiting(id) }
+  claim every report in result { report.outcome is :unfinished }
+
   var reports = @waiting.unordered().map(job => job.report())
   reports.sort_by(report => report.id)
   reports
@@ -95,6 +116,14 @@ pub fn Scheduler.give_up(edit self, min_steps: Size = 0) -> List<Report> {
   claim @spent == old @spent
   claim total_steps(result) + @waiting_steps() == (old self).waiting_steps()
   claim if min_steps == 0 { @is_idle() }
+  claim result.size + @waiting.size == old @waiting.size
+  claim every id: Int {
+    times_reported(result, id) + @times_waiting(id) == (old self).times_waiting(id)
+  }
+
+  claim every report in result {
+    report.outcome is :unfinished and report.effort.steps >= min_steps
+  }
 
   var dropped = List<Report>()
   jobs = replace(edit @waiting, Heap()).into_list()
@@ -102,6 +131,14 @@ pub fn Scheduler.give_up(edit self, min_steps: Size = 0) -> List<Report> {
   for at, job in take jobs {
     invariant total_steps(dropped) + @waiting_steps() == all_jobs[..at].sum(job => job.steps())
     invariant if min_steps == 0 { @is_idle() }
+    invariant dropped.size + @waiting.size == at
+    invariant every id: Int {
+      times_reported(dropped, id) + @times_waiting(id) == all_jobs[..at].count(job => job.id == id)
+    }
+
+    invariant every report in dropped {
+      report.outcome is :unfinished and report.effort.steps >= min_steps
+    }
 
     if job.steps() >= min_steps {
       dropped.push(job.report())
@@ -140,3 +177,11 @@ fn Job.report(self) -> Report {
 pub spec fn total_steps(reports: [Report]) -> Int { reports.sum(report => report.effort.steps) }
 
 pub spec fn Scheduler.waiting_steps(self) -> Int { @waiting.items().sum(job => job.steps()) }
+
+pub spec fn times_reported(reports: [Report], id: Int) -> Int {
+  reports.count(report => report.id == id)
+}
+
+pub spec fn Scheduler.times_waiting(self, id: Int) -> Int {
+  @waiting.items().count(job => job.id == id)
+}
