@@ -26,7 +26,15 @@ internal fn message_size(code: Code, sent_bits: Size) -> Size? {
 
 // Returns a message's telemetry, or none if its checksum is wrong.
 internal fn checked_telemetry(message: [u8]) -> List<u8>? {
+  claim (result is not none) == has_valid_checksum(message)
+  claim if result is some(telemetry) { telemetry == message[..message.size - 4] }
+
   end = message.size - checksum_size
   checksum = try message.be32(end)
   if crc.crc32(0, message[..end]) == checksum { copy message[..end] } else { none }
+}
+
+// Whether a message's last four bytes are the CRC-32 of the rest.
+pub spec fn has_valid_checksum(message: [u8]) -> Bool {
+  message.size >= 4 and message.be32(message.size - 4) == crc.crc32(0, message[..message.size - 4])
 }
