@@ -17,7 +17,7 @@ BadFrameSize is Shown {
   fn text(self) -> Text { "no frame of this code has {@soft_bits} soft bits" }
 }
 
-pub type Decoder { search: Search }
+pub type Decoder { internal readonly search: Search }
 
 // `soft` has exactly one frame's soft bits, and its size says how much telemetry there is. This is
 // all the memory that the search will need.
@@ -30,6 +30,7 @@ pub fn Decoder.new(code: Code, metric: Metric, soft: [i8]) -> Decoder fails BadF
 
 // Takes `limit` more steps, or fewer if the frame finishes. Call it again to resume.
 pub fn Decoder.run(edit self, limit: Size) {
+  claim identical(some(@search), (old @search).after(limit))
   claim 0 <= @effort().steps - (old self).effort().steps <= limit
   claim @is_finished() or @effort().steps == (old self).effort().steps + limit
   claim never allocates

@@ -38,7 +38,7 @@ internal type Search {
   // The gain of the branch to try after that one.
   spare: Gain? = none,
   internal readonly effort: Effort = Effort {},
-}
+} where message_bits <= nodes.size
 
 // `soft` has two soft bits for each bit of the message and of the code's tail.
 internal fn Search.new(code: Code, metric: Metric, soft: [i8]) -> Search {
@@ -62,14 +62,21 @@ internal fn Search.is_finished(self) -> Bool { @depth >= @nodes.size }
 // Takes `limit` steps, or fewer if it reaches the end. It's a `simd fn` only so that a parity is
 // one instruction on processors that have it.
 internal simd fn Search.run(edit self, limit: Size) {
+  claim identical(some(self), (old self).after(limit))
   claim 0 <= @effort.steps - old @effort.steps <= limit
   claim @is_finished() or @effort.steps == old @effort.steps + limit
   claim never allocates
 
   for taken in 0..limit {
     invariant @effort.steps == old @effort.steps + taken
+    invariant identical(some(self), (old self).after(taken))
 
-    if @is_finished() { break }
+    if @is_finished() {
+      proof after_in_parts(old self, taken, limit - taken)
+      proof finished_stays(self, limit - taken)
+      break
+    }
+
     @step()
   }
 }
@@ -139,4 +146,37 @@ inline fn Search.rank_branches(edit self, history: u64) {
     @next = if @is_finished() { none } else { @nodes[@depth].gains[symbol] }
     @spare = none
   }
+}
+
+// The rest is only for the proof that pauses make no difference.
+
+// The search after `limit` single steps, or none if one of them would panic.
+internal spec fn Search.after(self, limit: Int) -> Search? {
+  if limit <= 0 { return self }
+  before = try @after(limit - 1)
+  if before.is_finished() { before } else { before.stepped() }
+}
+
+fn Search.stepped(self) -> Search? {
+  var next = copy self
+  next.step()
+  next
+}
+
+internal proof fn after_in_parts(search: Search, first: Int, second: Int) {
+  require first >= 0, second >= 0
+
+  claim if search.after(first) is some(paused) {
+    identical(search.after(first + second), paused.after(second))
+  }
+
+  if second > 0 { after_in_parts(search, first, second - 1) }
+}
+
+proof fn finished_stays(search: Search, limit: Int) {
+  require search.is_finished()
+
+  claim identical(search.after(limit), some(search))
+
+  if limit > 0 { finished_stays(search, limit - 1) }
 }

@@ -1,0 +1,23 @@
+// This file is only here for its proofs, and the package's users can't import it.
+
+import ./decoder { Decoder }
+import ./search
+
+// However a frame's steps are divided into turns, its decoder ends up just as if it had been given
+// them all at once. So it has the same outcome and the same effort.
+pub fn pausing_makes_no_difference(decoder: Decoder, turns: [Size]) -> ProofOnly<Bool> {
+  claim result
+
+  var paused = copy decoder, total: Size = 0
+  for turn in turns {
+    invariant identical(some(paused.search), decoder.search.after(total))
+
+    proof search.after_in_parts(decoder.search, total, turn)
+    paused.run(turn)
+    total += turn
+  }
+
+  var straight = copy decoder
+  straight.run(total)
+  proof_only(identical(paused, straight))
+}
