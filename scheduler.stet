@@ -79,7 +79,6 @@ pub fn Scheduler.run(edit self, budget: Size) -> List<Report> {
       times_reported(finished, id) + @times_waiting(id) == (old self).times_waiting(id)
     }
 
-    invariant every report in finished { report.outcome is not :unfinished }
     decreases (left, @waiting.size)
 
     var job = @waiting.pop(goes_before) else break

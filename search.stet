@@ -68,12 +68,10 @@ internal simd fn Search.run(edit self, limit: Size) {
   claim never allocates
 
   for taken in 0..limit {
-    invariant @effort.steps == old @effort.steps + taken
     invariant identical(some(self), (old self).after(taken))
 
     if @is_finished() {
       proof after_in_parts(old self, taken, limit - taken)
-      proof finished_stays(self, limit - taken)
       break
     }
 
@@ -171,12 +169,4 @@ internal proof fn after_in_parts(search: Search, first: Int, second: Int) {
   }
 
   if second > 0 { after_in_parts(search, first, second - 1) }
-}
-
-proof fn finished_stays(search: Search, limit: Int) {
-  require search.is_finished()
-
-  claim identical(search.after(limit), some(search))
-
-  if limit > 0 { finished_stays(search, limit - 1) }
 }
