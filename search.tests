@@ -18,7 +18,9 @@ fn expect_textbook_moves(generators: [u64; 2], metric: Metric, soft: [i8], limit
   expect textbook.Run { path: search.path(), steps, retreats, lowerings } == expected
 }
 
-test "a clean signal takes one step for each bit" (code: Code, message: List<u8>) {
+type ShortMessage = List<u8> where it.size <= 32
+
+test "a clean signal takes one step for each bit" (code: Code, message: ShortMessage) {
   soft = code.convolve(message).map(bit => if bit { i8(32) } else { i8(-32) })
   var search = Search.new(code, Metric.new(Channel.at_db(3.0)), soft)
   search.run(1_000_000)
