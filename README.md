@@ -59,6 +59,7 @@ These cover every call that returns.
 - `Decoder.run`, `Scheduler.run` and `decode_all` never take more steps than they're given, and only take fewer if every frame has finished. The steps in the reports and in the waiting frames add up to what was spent.
 - `decode_all` reports each frame's id exactly once. In a Scheduler, each id stays waiting until `run` or `give_up` reports it. `run` never reports a frame as unfinished, and `unfinished` and `give_up` always do.
 - A Decoder's outcome is `unfinished` exactly when its search hasn't reached the end.
+- Soft bits are refused exactly when their number isn't the `frame_size` of any telemetry.
 - Running a Decoder allocates no memory.
 
 ## What's checked on every call

@@ -22,6 +22,7 @@ pub type Decoder { internal readonly search: Search }
 // `soft` has exactly one frame's soft bits, and its size says how much telemetry there is. This is
 // all the memory that the search will need.
 pub fn Decoder.new(code: Code, metric: Metric, soft: [i8]) -> Decoder fails BadFrameSize {
+  claim fails == (frame.message_size(code, soft.size) is none)
   claim if succeeds { result.effort().steps == 0 and not result.is_finished() }
 
   if frame.message_size(code, soft.size) is none { fail BadFrameSize { soft_bits: soft.size } }

@@ -41,6 +41,7 @@ pub fn frame_size(code: Code, telemetry_size: Size) -> Int {
 // before it takes a step.
 pub fn decode_all(code: Code, metric: Metric, frames: [List<i8>], budget: Size) -> List<Report>
     fails BadFrameSize {
+  claim fails == frames.any(soft => frame.message_size(code, soft.size) is none)
   claim if succeeds { result.sum(report => report.effort.steps) <= budget }
   claim if succeeds {
     every id: Int {

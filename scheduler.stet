@@ -8,6 +8,7 @@
 
 import ./code { Code }
 import ./decoder { BadFrameSize, Decoder, Outcome }
+import ./frame
 import ./metric { Metric }
 import ./search { Effort }
 
@@ -41,6 +42,7 @@ pub fn Scheduler.new(steps_per_bit: StepsPerBit = 4) -> Scheduler {
 
 // Queues a frame and returns its id. Ids count up from 0.
 pub fn Scheduler.add(edit self, code: Code, metric: Metric, soft: [i8]) -> Size fails BadFrameSize {
+  claim fails == (frame.message_size(code, soft.size) is none)
   claim @spent == old @spent and @waiting_steps() == (old self).waiting_steps()
   claim if succeeds { result == old @next_id and @next_id == result + 1 }
   claim every id: Int {
