@@ -160,6 +160,7 @@ fn goes_before(a: Job, b: Job) -> Bool {
 fn Job.take_turn(edit self, limit: Size) -> Size {
   claim result == @steps() - (old self).steps() and result <= limit
   claim result > 0 or limit == 0 or @decoder.is_finished()
+  claim never allocates
 
   before = @steps()
   @decoder.run(min(@turn_end - before, limit))
