@@ -1,6 +1,8 @@
 // The Fano metric, which scores how well a guessed bit explains a soft bit. On average, the right
 // path gains score and a wrong one loses it.
 
+must not panic
+
 import ./channel { Channel }
 
 // Scores are whole numbers, and this many of them make one bit of evidence.
@@ -15,7 +17,9 @@ const bias = 0.5
 const glitch_chance = 1.0 / 1024.0
 
 // A soft bit can't earn more than half a bit, or cost more than a glitch does.
-type Score = Int where -10 * units_per_bit <= it <= units_per_bit / 2
+const lowest_score = -10 * units_per_bit
+const highest_score = units_per_bit / 2
+type Score = Int where lowest_score <= it <= highest_score
 
 // The score of both bits of a symbol.
 internal type Gain = i16
@@ -33,12 +37,18 @@ pub fn Metric.new(channel: Channel, spacing: Spacing = 4) -> Metric {
   Metric { scores: List.filled_by(257, i => score_for_one(channel, i - 128)), spacing }
 }
 
+// The clamp never changes a score, as metric.tests checks. It's here because the prover can't
+// follow `exp` and `log2` to see that.
 fn score_for_one(channel: Channel, soft: Int) -> Score {
+  unclamped_score(channel, soft).to_int_clamped(lowest_score, highest_score)
+}
+
+fn unclamped_score(channel: Channel, soft: Int) -> F64 {
   // In this order, extreme levels can give an infinity but never a NaN.
   log_odds = 2.0 * F64(soft) * channel.amplitude / channel.noise / channel.noise
   chance = glitch_chance + (1.0 - 2.0 * glitch_chance) / (1.0 + (-log_odds).exp())
   bits = (2.0 * chance).log2() - bias
-  (bits * F64(units_per_bit)).round().to_int() else panic("a chance is above zero")
+  (bits * F64(units_per_bit)).round()
 }
 
 // Returns the gain of each of the four symbols, given the two soft bits that were heard.

@@ -21,3 +21,16 @@ test "on any channel, a surer bit never scores less" {
   scores = Metric.new(Channel.new(amplitude, noise)).scores
   expect scores.is_sorted() and scores[128] == -16
 }
+
+fn expect_no_clamping(channel: Channel) {
+  for at, score in Metric.new(channel).scores {
+    expect F64(score) == unclamped_score(channel, at - 128)
+  }
+}
+
+test "no score is clamped on an extreme channel" {
+  levels = [5e-324, 1e-160, 0.01, 32.0, 1e160, F64.max_value()]
+  expect_no_clamping(Channel.new(each(levels), each(levels)))
+}
+
+test "no score is clamped on any channel" (channel: Channel) { expect_no_clamping(channel) }
