@@ -1,9 +1,11 @@
 // Decodes one frame, for as many steps at a time as its caller allows.
 
+must not panic
+
 import ./code { Code }
 import ./frame
 import ./metric { Metric }
-import ./search { Effort, Search }
+import ./search { Effort, Search, max_steps }
 
 pub type Outcome =
   | released(List<u8>)  // The telemetry, whose checksum is valid.
@@ -18,6 +20,7 @@ BadFrameSize is Shown {
 }
 
 pub type Decoder { internal readonly search: Search }
+  claim @search.is_sound()
 
 // `soft` has exactly one frame's soft bits, and its size says how much telemetry there is. This is
 // all the memory that the search will need.
@@ -31,6 +34,8 @@ pub fn Decoder.new(code: Code, metric: Metric, soft: [i8]) -> Decoder fails BadF
 
 // Takes `limit` more steps, or fewer if the frame finishes. Call it again to resume.
 pub fn Decoder.run(edit self, limit: Size) {
+  require @effort().steps + limit <= max_steps
+
   claim identical(some(@search), (old @search).after(limit))
   claim 0 <= @effort().steps - (old self).effort().steps <= limit
   claim @is_finished() or @effort().steps == (old self).effort().steps + limit

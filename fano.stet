@@ -27,6 +27,9 @@ pub type Report = scheduler.Report
 // The usual choice of code, with a constraint length of 32.
 pub const layland_lushbaugh: Code = code.layland_lushbaugh
 
+// The most steps that a Decoder or a Scheduler can count. It would take centuries to reach.
+pub const max_steps: Int = search.max_steps
+
 // Returns the bits that a beacon sends for this telemetry, with its checksum and the code's tail.
 pub fn encode(code: Code, telemetry: [u8]) -> List<Bool> { frame.encode(code, telemetry) }
 

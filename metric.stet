@@ -1,8 +1,6 @@
 // The Fano metric, which scores how well a guessed bit explains a soft bit. On average, the right
 // path gains score and a wrong one loses it.
 
-must not panic
-
 import ./channel { Channel }
 
 // Scores are whole numbers, and this many of them make one bit of evidence.
@@ -22,7 +20,9 @@ const highest_score = units_per_bit / 2
 type Score = Int where lowest_score <= it <= highest_score
 
 // The score of both bits of a symbol.
-internal type Gain = i16
+internal const lowest_gain = 2 * lowest_score
+internal const highest_gain = 2 * highest_score
+internal type Gain = i16 where lowest_gain <= it <= highest_gain
 
 // How far the threshold moves at a time, in bits of evidence. A branch gains at most one bit, so
 // no move forward has to raise the threshold twice.

@@ -10,7 +10,10 @@
 // Everything that a step depends on is in the Search, so it can stop after any of them.
 
 import ./code { Code }
-import ./metric { Gain, Metric }
+import ./metric { Gain, Metric, highest_gain, lowest_gain }
+
+// The most steps that can be counted. It would take centuries to reach.
+internal const max_steps = 1 << 61
 
 // The work that a frame has had. Its retreats and lowerings are among its steps, and the other
 // steps went forward.
@@ -44,6 +47,8 @@ internal type Search {
 internal fn Search.new(code: Code, metric: Metric, soft: [i8]) -> Search {
   require soft.size % 2 == 0, soft.size / 2 >= code.tail_size()
 
+  claim result.is_sound()
+
   var search = Search {
     code,
     threshold_step: metric.threshold_step(),
@@ -62,12 +67,16 @@ internal fn Search.is_finished(self) -> Bool { @depth >= @nodes.size }
 // Takes `limit` steps, or fewer if it reaches the end. It's a `simd fn` only so that a parity is
 // one instruction on processors that have it.
 internal simd fn Search.run(edit self, limit: Size) {
+  proved require @is_sound(), @effort.steps + limit <= max_steps
+
+  claim @is_sound()
   claim identical(some(self), (old self).after(limit))
   claim 0 <= @effort.steps - old @effort.steps <= limit
   claim @is_finished() or @effort.steps == old @effort.steps + limit
   claim never allocates
 
   for taken in 0..limit {
+    invariant @is_sound() and @effort.steps == old @effort.steps + taken
     invariant identical(some(self), (old self).after(taken))
 
     if @is_finished() {
@@ -87,6 +96,11 @@ internal fn Search.message(self) -> List<u8> {
 }
 
 inline fn Search.step(edit self) {
+  proved require @can_step()
+
+  claim @is_sound() and @effort.steps == old @effort.steps + 1
+
+  proof score_is_bounded(@nodes[..@depth])
   @effort.steps += 1
   if @next is some(gain) and @margin + gain >= 0 {
     @advance(gain)
@@ -146,16 +160,45 @@ inline fn Search.rank_branches(edit self, history: u64) {
   }
 }
 
-// The rest is only for the proof that pauses make no difference.
+// The rest is only for proofs.
 
-// The search after `limit` single steps, or none if one of them would panic.
+// What every step keeps true, which is why none of them can overflow or leave the tree.
+internal spec fn Search.is_sound(self) -> Bool {
+  if @depth > @nodes.size { return false }
+
+  // No path scores less than `lowest`. So once the threshold is down there, the search always has a
+  // branch to go forward by, and never lowers the threshold again.
+  threshold = score(@nodes[..@depth]) - @margin
+  lowest = lowest_gain * @nodes.size
+  @margin >= 0
+    and 0 < @threshold_step <= 1 << 16
+    and threshold > lowest - @threshold_step
+    and (threshold > lowest or @next is not none or @depth == @nodes.size)
+    and @effort.retreats >= 0
+    and @effort.lowerings >= 0
+    and @effort.retreats + @effort.lowerings <= @effort.steps
+}
+
+spec fn score(path: [Node]) -> Int { path.sum(node => Int(node.taken)) }
+
+proof fn score_is_bounded(path: [Node]) {
+  claim lowest_gain * path.size <= score(path) <= highest_gain * path.size
+}
+
+spec fn Search.can_step(self) -> Bool {
+  @is_sound() and @depth < @nodes.size and @effort.steps < max_steps
+}
+
+// The search after `limit` single steps, or none if it can't take one of them.
 internal spec fn Search.after(self, limit: Int) -> Search? {
   if limit <= 0 { return self }
   before = try @after(limit - 1)
-  if before.is_finished() { before } else { before.stepped() }
+  if before.is_finished() { before } else if before.can_step() { before.stepped() } else { none }
 }
 
 fn Search.stepped(self) -> Search? {
+  proved require @can_step()
+
   var next = copy self
   next.step()
   next

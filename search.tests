@@ -1,3 +1,4 @@
+import arrays
 import random
 import ./channel { Channel }
 import ./code { layland_lushbaugh }
@@ -8,7 +9,10 @@ fn Search.path(self) -> List<Bool> { @nodes[..@depth].map(node => node.history &
 
 fn expect_textbook_moves(generators: [u64; 2], metric: Metric, soft: [i8], limit: Size) {
   code = Code.of(generators[0], generators[1]) else panic("a generator is odd")
-  gains = List.filled_by(soft.size / 2, i => metric.gains(soft[2 * i], soft[2 * i + 1]))
+  gains = List.filled_by(soft.size / 2, i => {
+    arrays.map(metric.gains(soft[2 * i], soft[2 * i + 1]), gain => i16(gain))
+  })
+
   tree = textbook.Tree { generators, gains, tail: code.constraint_length() - 1 }
   expected = textbook.search(tree, metric.threshold_step(), limit)
 
