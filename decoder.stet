@@ -1,7 +1,5 @@
 // Decodes one frame, for as many steps at a time as its caller allows.
 
-must not panic
-
 import ./code { Code }
 import ./frame
 import ./metric { Metric }
@@ -39,6 +37,10 @@ pub fn Decoder.run(edit self, limit: Size) {
   claim identical(some(@search), (old @search).after(limit))
   claim 0 <= @effort().steps - (old self).effort().steps <= limit
   claim @is_finished() or @effort().steps == (old self).effort().steps + limit
+  claim if limit > 0 and not (old self).is_finished() {
+    @effort().steps > (old self).effort().steps
+  }
+
   claim never allocates
 
   @search.run(limit)

@@ -3,6 +3,9 @@
 
 pub module
 
+// A panic would lose every waiting frame. This covers all the modules below.
+must not panic
+
 import ./channel
 import ./code
 import ./decoder

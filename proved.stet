@@ -1,15 +1,26 @@
 // This file is only here for its proofs, and the package's users can't import it.
 
+must not panic
+
+// This covers the whole package, through fano.stet. If it's written there, `stet add` warns users
+// of guards that are in fact proved.
+must terminate
+
 import ./decoder { Decoder }
+import ./fano
 import ./search
 
 // However a frame's steps are divided into turns, its decoder ends up just as if it had been given
 // them all at once. So it has the same outcome and the same effort.
 pub fn pausing_makes_no_difference(decoder: Decoder, turns: [Size]) -> ProofOnly<Bool> {
+  proved require turns.sum() <= Size.largest()
+  proved require decoder.effort().steps + turns.sum() <= search.max_steps
+
   claim result
 
   var paused = copy decoder, total: Size = 0
-  for turn in turns {
+  for at, turn in turns {
+    invariant total == turns[..at].sum() and paused.effort().steps <= decoder.effort().steps + total
     invariant identical(some(paused.search), decoder.search.after(total))
 
     proof search.after_in_parts(decoder.search, total, turn)

@@ -10,7 +10,7 @@ import ./code { Code }
 import ./decoder { BadFrameSize, Decoder, Outcome }
 import ./frame
 import ./metric { Metric }
-import ./search { Effort }
+import ./search { Effort, max_steps }
 
 // `id` is what `add` returned for the frame.
 pub data Report { id: Size, outcome: Outcome, effort: Effort }
@@ -20,18 +20,21 @@ pub type StepsPerBit = u16 where it >= 1
 
 // `turn_end` is the decoder's step count at which its turn ends. A turn that the budget cuts short
 // is carried on later, so it makes no difference how a budget is split up.
-type Job { id: Size, turn_size: Size, turn_end: Int, decoder: Decoder }
-  claim @turn_size > 0 and 0 <= @decoder.effort().steps < @turn_end
+type Job { id: Size, turn_size: Int, turn_end: Int, decoder: Decoder }
+  claim 0 < @turn_size <= @turn_end and 0 <= @decoder.effort().steps < @turn_end
 
 pub type Scheduler {
   steps_per_bit: StepsPerBit,
   waiting: Heap<Job>,
-  internal readonly next_id: Size = 0,
+
+  // How many frames have been added.
+  pub readonly next_id: Size = 0,
 
   // The steps that all frames have taken, including those that have left.
   pub readonly spent: Int = 0,
 }
-  claim every job in @waiting.items() { not job.decoder.is_finished() }
+  claim every job in @waiting.items() { not job.decoder.is_finished() and job.steps() <= @spent }
+  claim @spent >= 0
 
 pub fn Scheduler.new(steps_per_bit: StepsPerBit = 4) -> Scheduler {
   claim result.spent == 0 and result.waiting_steps() == 0
@@ -42,6 +45,8 @@ pub fn Scheduler.new(steps_per_bit: StepsPerBit = 4) -> Scheduler {
 
 // Queues a frame and returns its id. Ids count up from 0.
 pub fn Scheduler.add(edit self, code: Code, metric: Metric, soft: [i8]) -> Size fails BadFrameSize {
+  require @next_id < Size.largest()
+
   claim fails == (frame.message_size(code, soft.size) is none)
   claim @spent == old @spent and @waiting_steps() == (old self).waiting_steps()
   claim if succeeds { result == old @next_id and @next_id == result + 1 }
@@ -60,6 +65,8 @@ pub fn Scheduler.add(edit self, code: Code, metric: Metric, soft: [i8]) -> Size 
 // Takes `budget` steps, or fewer if every frame finishes. Returns the frames that finished, in the
 // order that they did. The others are paused, and the next call resumes them.
 pub fn Scheduler.run(edit self, budget: Size) -> List<Report> {
+  require @spent + budget <= max_steps
+
   claim 0 <= @spent - old @spent <= budget
   claim @spent == old @spent + budget or @is_idle()
 
@@ -81,7 +88,7 @@ pub fn Scheduler.run(edit self, budget: Size) -> List<Report> {
       times_reported(finished, id) + @times_waiting(id) == (old self).times_waiting(id)
     }
 
-    decreases (left, @waiting.size)
+    decreases left
 
     var job = @waiting.pop(goes_before) else break
     taken = job.take_turn(left)
@@ -158,8 +165,11 @@ fn goes_before(a: Job, b: Job) -> Bool {
 
 // Runs the rest of the job's turn, or `limit` steps if that's less. Returns the steps that it took.
 fn Job.take_turn(edit self, limit: Size) -> Size {
-  claim result == @steps() - (old self).steps() and result <= limit
-  claim result > 0 or limit == 0 or @decoder.is_finished()
+  require not @decoder.is_finished(), 0 <= @steps() < @turn_end
+  require 0 < limit <= max_steps - @steps()
+
+  claim result == @steps() - (old self).steps()
+  claim 0 < result <= limit
   claim never allocates
 
   before = @steps()

@@ -81,6 +81,16 @@ test "giving up drops just the frames that have had enough steps" {
   expect scheduler.unfinished() == [] and scheduler.spent == 416
 }
 
+test "the largest budget and the longest turn can be given again and again" {
+  var scheduler = Scheduler.new(u16.max_value())
+  for id in 0..200 {
+    _ = scheduler.add_sample(clean("hi"))
+    expect ids(scheduler.run(Size.largest())) == [id]
+  }
+
+  expect scheduler.spent == 200 * 79
+}
+
 // A plain scheduler, which chooses a frame afresh for every step.
 data Entry { id: Size, turn: Int, decoder: Decoder }
 data Model { entries: List<Entry> = [], added: Size = 0, spent: Int = 0 }

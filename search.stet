@@ -73,6 +73,7 @@ internal simd fn Search.run(edit self, limit: Size) {
   claim identical(some(self), (old self).after(limit))
   claim 0 <= @effort.steps - old @effort.steps <= limit
   claim @is_finished() or @effort.steps == old @effort.steps + limit
+  claim if limit > 0 and not (old self).is_finished() { @effort.steps > old @effort.steps }
   claim never allocates
 
   for taken in 0..limit {

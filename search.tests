@@ -61,6 +61,15 @@ test "on any soft bits, it moves as the textbook does" (pairs: List<[i8; 2]>, sp
   expect_textbook_moves([0b110, 0b101], Metric.new(Channel.at_db(2.0), spacing), soft, 2000)
 }
 
+// Every bit is sure and no path fits them, so the threshold has to sink a long way.
+test "the worst soft bits only delay the end" {
+  code = Code.of(0b111, 0b111) else panic("the generators are odd")
+  soft = List.filled_by(20, i => if i % 2 == 0 { i8(127) } else { i8(-128) })
+  var search = Search.new(code, Metric.new(Channel.at_db(40.0), each(u8(1), u8(255))), soft)
+  search.run(Size.largest())
+  expect search.is_finished() and search.effort.lowerings > 0
+}
+
 test "pauses leave no trace" (seed: u32, limits: List<u8>) {
   var rng = random.new(seed)
   channel = Channel.at_db(1.0)
