@@ -35,6 +35,7 @@ pub fn Decoder.run(edit self, limit: Size) {
   require @effort().steps + limit <= max_steps
 
   claim identical(some(@search), (old @search).after(limit))
+  claim identical(some(@search), (old @search).after(@effort().steps - (old self).effort().steps))
   claim 0 <= @effort().steps - (old self).effort().steps <= limit
   claim @is_finished() or @effort().steps == (old self).effort().steps + limit
   claim if limit > 0 and not (old self).is_finished() {
@@ -51,6 +52,7 @@ pub fn Decoder.is_finished(self) -> Bool { @search.is_finished() }
 pub fn Decoder.effort(self) -> Effort { @search.effort }
 
 pub fn Decoder.outcome(self) -> Outcome {
+  claim result.is_right_for(@search)
   claim (result is :unfinished) == not @is_finished()
   claim if @is_finished() {
     (result is :released(_)) == frame.has_valid_checksum(@search.message())
@@ -63,4 +65,22 @@ pub fn Decoder.outcome(self) -> Outcome {
   if not @is_finished() { return :unfinished }
   telemetry = frame.checked_telemetry(@search.message()) else return :bad_checksum
   :released(telemetry)
+}
+
+// Whether this is what a search has found. Telemetry has to be followed by its valid checksum.
+internal spec fn Outcome.is_right_for(self, search: Search) -> Bool {
+  if not search.is_finished() { return self is :unfinished }
+  message = search.message()
+  match self {
+    :released(telemetry) => {
+      frame.has_valid_checksum(message) and telemetry == message[..message.size - 4]
+    }
+    :bad_checksum => not frame.has_valid_checksum(message)
+    :unfinished => false
+  }
+}
+
+// Whether this is just where a new decoder gets to, if it takes as many steps without a pause.
+internal spec fn Decoder.has_come_from(self, start: Decoder) -> Bool {
+  identical(some(@search), start.search.after(@search.effort.steps))
 }

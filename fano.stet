@@ -55,6 +55,13 @@ pub fn decode_all(code: Code, metric: Metric, frames: [List<i8>], budget: Size) 
     }
   }
 
+  // Each report has the outcome and the effort of its own frame, as if that had been run alone.
+  claim if succeeds {
+    every report in result {
+      report.id < frames.size and report.is_true_of(Decoder.new(code, metric, frames[report.id]))
+    }
+  }
+
   // A frame is only left unfinished if the whole budget was used.
   claim if succeeds and result.any(report => report.outcome is :unfinished) {
     result.sum(report => report.effort.steps) == budget
@@ -64,6 +71,9 @@ pub fn decode_all(code: Code, metric: Metric, frames: [List<i8>], budget: Size) 
   for at, soft in frames {
     invariant queue.spent == 0 and queue.waiting_steps() == 0 and queue.next_id == at
     invariant every id: Int { queue.times_waiting(id) == Int(0 <= id < at) }
+    invariant every id in 0..at {
+      Decoder.new(code, metric, frames[id]) returns start and identical(queue.starts[id], start)
+    }
 
     _ = queue.add(code, metric, soft)
   }

@@ -8,6 +8,7 @@ must terminate
 
 import ./decoder { Decoder }
 import ./fano
+import ./scheduler { Report }
 import ./search
 
 // However a frame's steps are divided into turns, its decoder ends up just as if it had been given
@@ -31,4 +32,22 @@ pub fn pausing_makes_no_difference(decoder: Decoder, turns: [Size]) -> ProofOnly
   var straight = copy decoder
   straight.run(total)
   proof_only(identical(paused, straight))
+}
+
+// Every report is claimed to be true of its frame, and this is what that means to a caller. A
+// decoder that's run alone for as many steps agrees with it. If the frame finished, more steps
+// change nothing.
+pub fn a_true_report_matches_a_lone_decoder(report: Report, start: Decoder, limit: Size) -> Bool {
+  proved require start.effort().steps == 0 and report.is_true_of(start)
+  proved require limit == report.effort.steps
+    or (limit > report.effort.steps and report.outcome is not :unfinished)
+
+  claim result
+
+  var alone = copy start
+  alone.run(limit)
+  proof search.stays_finished(start.search, report.effort.steps, limit)
+  prove identical(some(alone.search), start.search.after(report.effort.steps))
+  prove report.outcome.is_right_for(alone.search)
+  alone.outcome() == report.outcome and alone.effort() == report.effort
 }

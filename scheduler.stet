@@ -10,7 +10,7 @@ import ./code { Code }
 import ./decoder { BadFrameSize, Decoder, Outcome }
 import ./frame
 import ./metric { Metric }
-import ./search { Effort, max_steps }
+import ./search { Effort, after_in_parts, max_steps }
 
 // `id` is what `add` returned for the frame.
 pub data Report { id: Size, outcome: Outcome, effort: Effort }
@@ -32,9 +32,14 @@ pub type Scheduler {
 
   // The steps that all frames have taken, including those that have left.
   pub readonly spent: Int = 0,
+
+  // Each frame's decoder as it was before its first step, by id. It takes no memory.
+  internal readonly starts: ProofOnly<List<Decoder>> = proof_only([]),
 }
   claim every job in @waiting.items() { not job.decoder.is_finished() and job.steps() <= @spent }
-  claim @spent >= 0
+  claim @spent >= 0 and @starts.size == @next_id
+  claim every job in @waiting.items() { job.has_come_from(@starts) }
+  claim every pub method except [add] { identical(@starts, old @starts) }
 
 pub fn Scheduler.new(steps_per_bit: StepsPerBit = 4) -> Scheduler {
   claim result.spent == 0 and result.waiting_steps() == 0
@@ -50,6 +55,11 @@ pub fn Scheduler.add(edit self, code: Code, metric: Metric, soft: [i8]) -> Size 
   claim fails == (frame.message_size(code, soft.size) is none)
   claim @spent == old @spent and @waiting_steps() == (old self).waiting_steps()
   claim if succeeds { result == old @next_id and @next_id == result + 1 }
+  claim if succeeds {
+    identical(@starts, old @starts + [Decoder.new(code, metric, soft)])
+  }
+
+  claim if fails { identical(self, old self) }
   claim every id: Int {
     @times_waiting(id) == (old self).times_waiting(id) + Int(succeeds and id == result)
   }
@@ -58,6 +68,7 @@ pub fn Scheduler.add(edit self, code: Code, metric: Metric, soft: [i8]) -> Size 
   id = @next_id
   turn_size = Int(@steps_per_bit) * (soft.size / 2)
   @next_id += 1
+  @starts = proof_only(@starts + [decoder])
   @waiting.push(Job { id, turn_size, turn_end: turn_size, decoder }, goes_before)
   id
 }
@@ -79,6 +90,7 @@ pub fn Scheduler.run(edit self, budget: Size) -> List<Report> {
   }
 
   claim every report in result { report.outcome is not :unfinished }
+  claim every report in result { report.is_true(@starts) }
 
   var finished = List<Report>(), left = budget
   while left > 0 {
@@ -88,10 +100,13 @@ pub fn Scheduler.run(edit self, budget: Size) -> List<Report> {
       times_reported(finished, id) + @times_waiting(id) == (old self).times_waiting(id)
     }
 
+    invariant every report in finished { report.is_true(@starts) }
     decreases left
 
     var job = @waiting.pop(goes_before) else break
+    spec before = job
     taken = job.take_turn(left)
+    proof after_in_parts(@starts[job.id].search, before.steps(), taken)
     left -= taken
     @spent += taken
     if job.decoder.is_finished() {
@@ -111,6 +126,7 @@ pub fn Scheduler.is_idle(self) -> Bool { @waiting.is_empty() }
 pub fn Scheduler.unfinished(self) -> List<Report> {
   claim every id: Int { times_reported(result, id) == @times_waiting(id) }
   claim every report in result { report.outcome is :unfinished }
+  claim every report in result { report.is_true(@starts) }
 
   var reports = @waiting.unordered().map(job => job.report())
   reports.sort_by(report => report.id)
@@ -133,6 +149,8 @@ pub fn Scheduler.give_up(edit self, min_steps: Size = 0) -> List<Report> {
     report.outcome is :unfinished and report.effort.steps >= min_steps
   }
 
+  claim every report in result { report.is_true(@starts) }
+
   var dropped = List<Report>()
   jobs = replace(edit @waiting, Heap()).into_list()
   spec all_jobs = jobs
@@ -147,6 +165,8 @@ pub fn Scheduler.give_up(edit self, min_steps: Size = 0) -> List<Report> {
     invariant every report in dropped {
       report.outcome is :unfinished and report.effort.steps >= min_steps
     }
+
+    invariant every report in dropped { report.is_true(@starts) }
 
     if job.steps() >= min_steps {
       dropped.push(job.report())
@@ -170,6 +190,7 @@ fn Job.take_turn(edit self, limit: Size) -> Size {
 
   claim result == @steps() - (old self).steps()
   claim 0 < result <= limit
+  claim identical(some(@decoder.search), (old @decoder).search.after(result))
   claim never allocates
 
   before = @steps()
@@ -185,6 +206,21 @@ fn Job.report(self) -> Report {
 }
 
 // The claims above use these definitions, which are never compiled.
+
+// Whether a report has just the effort and the outcome that its own frame reaches, if that takes as
+// many steps alone and without a pause. `starts` has each frame's new decoder, by id.
+internal spec fn Report.is_true(self, starts: [Decoder]) -> Bool {
+  @id < starts.size and @is_true_of(starts[@id])
+}
+
+internal spec fn Report.is_true_of(self, start: Decoder) -> Bool {
+  alone = start.search.after(@effort.steps) else return false
+  @effort == alone.effort and @outcome.is_right_for(alone)
+}
+
+spec fn Job.has_come_from(self, starts: [Decoder]) -> Bool {
+  @id < starts.size and @decoder.has_come_from(starts[@id])
+}
 
 pub spec fn total_steps(reports: [Report]) -> Int { reports.sum(report => report.effort.steps) }
 

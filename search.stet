@@ -71,6 +71,7 @@ internal simd fn Search.run(edit self, limit: Size) {
 
   claim @is_sound()
   claim identical(some(self), (old self).after(limit))
+  claim identical(some(self), (old self).after(@effort.steps - old @effort.steps))
   claim 0 <= @effort.steps - old @effort.steps <= limit
   claim @is_finished() or @effort.steps == old @effort.steps + limit
   claim if limit > 0 and not (old self).is_finished() { @effort.steps > old @effort.steps }
@@ -213,4 +214,14 @@ internal proof fn after_in_parts(search: Search, first: Int, second: Int) {
   }
 
   if second > 0 { after_in_parts(search, first, second - 1) }
+}
+
+internal proof fn stays_finished(search: Search, first: Int, later: Int) {
+  require 0 <= first <= later
+
+  claim if search.after(first) is some(ended) and ended.is_finished() {
+    identical(search.after(later), some(ended))
+  }
+
+  if later > first { stays_finished(search, first, later - 1) }
 }
