@@ -82,5 +82,6 @@ internal spec fn Outcome.is_right_for(self, search: Search) -> Bool {
 
 // Whether this is just where a new decoder gets to, if it takes as many steps without a pause.
 internal spec fn Decoder.has_come_from(self, start: Decoder) -> Bool {
-  identical(some(@search), start.search.after(@search.effort.steps))
+  start.search.effort.steps == 0
+    and identical(some(@search), start.search.after(@search.effort.steps))
 }

@@ -6,11 +6,14 @@
 // and is enough for a clean frame to finish. With shorter turns, a tight budget could be spread so
 // thinly that nothing finished.
 
+part proofs/scheduler
+
 import ./code { Code }
 import ./decoder { BadFrameSize, Decoder, Outcome }
 import ./frame
 import ./metric { Metric }
-import ./search { Effort, after_in_parts, max_steps }
+import ./rota { Progress, Rota, Slot }
+import ./search { Effort, after_in_parts, max_steps, was_unfinished }
 
 // `id` is what `add` returned for the frame.
 pub data Report { id: Size, outcome: Outcome, effort: Effort }
@@ -35,16 +38,24 @@ pub type Scheduler {
 
   // Each frame's decoder as it was before its first step, by id. It takes no memory.
   internal readonly starts: ProofOnly<List<Decoder>> = proof_only([]),
+
+  // Where the plain scheduler in rota.stet has got to. It takes no memory either.
+  internal readonly plan: ProofOnly<Rota> = proof_only(Rota { slots: [], finished: [], spent: 0 }),
 }
   claim every job in @waiting.items() { not job.decoder.is_finished() and job.steps() <= @spent }
-  claim @spent >= 0 and @starts.size == @next_id
+  claim 0 <= @spent and @spent == @plan.spent and @starts.size == @next_id
   claim every job in @waiting.items() { job.has_come_from(@starts) }
+  claim is_heap(@waiting.items(), goes_before) and agree(@waiting.items(), @plan.slots, @starts)
   claim every pub method except [add] { identical(@starts, old @starts) }
+  claim every pub method { @steps_per_bit == old @steps_per_bit }
 
 pub fn Scheduler.new(steps_per_bit: StepsPerBit = 4) -> Scheduler {
   claim result.spent == 0 and result.waiting_steps() == 0
   claim result.is_idle() and result.next_id == 0
+  claim result.steps_per_bit == steps_per_bit
+  claim result.plan.slots.size == 0 and result.plan.finished.size == 0
 
+  proof no_jobs_means_no_slots([], [])
   Scheduler { steps_per_bit, waiting: Heap() }
 }
 
@@ -59,6 +70,10 @@ pub fn Scheduler.add(edit self, code: Code, metric: Metric, soft: [i8]) -> Size 
     identical(@starts, old @starts + [Decoder.new(code, metric, soft)])
   }
 
+  claim if succeeds {
+    identical(@plan, (old @plan).with_frame(@starts[result].search, @steps_per_bit * soft.size / 2))
+  }
+
   claim if fails { identical(self, old self) }
   claim every id: Int {
     @times_waiting(id) == (old self).times_waiting(id) + Int(succeeds and id == result)
@@ -69,7 +84,17 @@ pub fn Scheduler.add(edit self, code: Code, metric: Metric, soft: [i8]) -> Size 
   turn_size = Int(@steps_per_bit) * (soft.size / 2)
   @next_id += 1
   @starts = proof_only(@starts + [decoder])
-  @waiting.push(Job { id, turn_size, turn_end: turn_size, decoder }, goes_before)
+  @plan = proof_only(@plan.with_frame(decoder.search, turn_size))
+  job = Job { id, turn_size, turn_end: turn_size, decoder }
+  spec added = job
+  @waiting.push(job, goes_before)
+  proof adding_fills_a_new_slot(
+    added,
+    (old @waiting).items(),
+    @waiting.items(),
+    old @plan,
+    old @starts,
+  )
   id
 }
 
@@ -92,6 +117,10 @@ pub fn Scheduler.run(edit self, budget: Size) -> List<Report> {
   claim every report in result { report.outcome is not :unfinished }
   claim every report in result { report.is_true(@starts) }
 
+  // It does just what the plain scheduler does, and reports the same frames in the same order.
+  claim identical(@plan, (old @plan).after(budget))
+  claim @plan.finished == old @plan.finished + progress(result)
+
   var finished = List<Report>(), left = budget
   while left > 0 {
     invariant left <= budget and @spent == old @spent + budget - left
@@ -101,12 +130,17 @@ pub fn Scheduler.run(edit self, budget: Size) -> List<Report> {
     }
 
     invariant every report in finished { report.is_true(@starts) }
+    invariant is_heap(@waiting.items(), goes_before)
+      and agree(@waiting.items(), @plan.slots, @starts)
+    invariant identical(@plan, (old @plan).after(budget - left)) and @spent == @plan.spent
+    invariant @plan.finished == old @plan.finished + progress(finished)
     decreases left
 
+    spec jobs = @waiting.items()
     var job = @waiting.pop(goes_before) else break
-    spec before = job
+    spec others = @waiting.items()
     taken = job.take_turn(left)
-    proof after_in_parts(@starts[job.id].search, before.steps(), taken)
+    spec turned = job
     left -= taken
     @spent += taken
     if job.decoder.is_finished() {
@@ -114,6 +148,14 @@ pub fn Scheduler.run(edit self, budget: Size) -> List<Report> {
     } else {
       @waiting.push(job, goes_before)
     }
+
+    proof a_pass_follows_the_rota(jobs, others, turned, @waiting.items(), @plan, @starts)
+    proof rota.budgets_add_up(old @plan, budget - left - taken, taken)
+    @plan = proof_only(@plan.after(taken))
+  }
+
+  proof if left > 0 {
+    spare_budget_changes_nothing(old @plan, @starts, budget - left, left)
   }
 
   finished
@@ -150,13 +192,14 @@ pub fn Scheduler.give_up(edit self, min_steps: Size = 0) -> List<Report> {
   }
 
   claim every report in result { report.is_true(@starts) }
+  claim identical(@plan, (old @plan).after_giving_up(min_steps))
 
   var dropped = List<Report>()
   jobs = replace(edit @waiting, Heap()).into_list()
   spec all_jobs = jobs
   for at, job in take jobs {
     invariant total_steps(dropped) + @waiting_steps() == all_jobs[..at].sum(job => job.steps())
-    invariant if min_steps == 0 { @is_idle() }
+    invariant if min_steps == 0 { @waiting.size == 0 }
     invariant dropped.size + @waiting.size == at
     invariant every id: Int {
       times_reported(dropped, id) + @times_waiting(id) == all_jobs[..at].count(job => job.id == id)
@@ -167,6 +210,11 @@ pub fn Scheduler.give_up(edit self, min_steps: Size = 0) -> List<Report> {
     }
 
     invariant every report in dropped { report.is_true(@starts) }
+    invariant is_heap(@waiting.items(), goes_before)
+    invariant is_permutation(
+      @waiting.items(),
+      all_jobs[..at].filter(job => job.steps() < min_steps),
+    )
 
     if job.steps() >= min_steps {
       dropped.push(job.report())
@@ -175,6 +223,8 @@ pub fn Scheduler.give_up(edit self, min_steps: Size = 0) -> List<Report> {
     }
   }
 
+  proof giving_up_empties_slots(all_jobs, @waiting.items(), @plan, @starts, min_steps)
+  @plan = proof_only(@plan.after_giving_up(min_steps))
   dropped.sort_by(report => report.id)
   dropped
 }
@@ -190,7 +240,7 @@ fn Job.take_turn(edit self, limit: Size) -> Size {
 
   claim result == @steps() - (old self).steps()
   claim 0 < result <= limit
-  claim identical(some(@decoder.search), (old @decoder).search.after(result))
+  claim @has_had_a_turn_since(old self)
   claim never allocates
 
   before = @steps()
@@ -220,6 +270,10 @@ internal spec fn Report.is_true_of(self, start: Decoder) -> Bool {
 
 spec fn Job.has_come_from(self, starts: [Decoder]) -> Bool {
   @id < starts.size and @decoder.has_come_from(starts[@id])
+}
+
+internal spec fn progress(reports: [Report]) -> [Progress] {
+  reports.map(report => Progress { id: report.id, steps: report.effort.steps })
 }
 
 pub spec fn total_steps(reports: [Report]) -> Int { reports.sum(report => report.effort.steps) }

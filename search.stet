@@ -198,6 +198,10 @@ internal spec fn Search.after(self, limit: Int) -> Search? {
   if before.is_finished() { before } else if before.can_step() { before.stepped() } else { none }
 }
 
+internal spec fn Search.has_finished_after(self, steps: Int) -> Bool {
+  @after(steps) is some(later) and later.is_finished()
+}
+
 fn Search.stepped(self) -> Search? {
   proved require @can_step()
 
@@ -214,6 +218,21 @@ internal proof fn after_in_parts(search: Search, first: Int, second: Int) {
   }
 
   if second > 0 { after_in_parts(search, first, second - 1) }
+}
+
+// A search that took all of its steps hadn't finished before the last.
+internal proof fn was_unfinished(search: Search, steps: Int) {
+  claim if search.after(steps) is some(later) {
+    later.effort.steps <= search.effort.steps + max(steps, 0)
+  }
+
+  claim if steps > 0
+      and search.after(steps) is some(later)
+      and later.effort.steps == search.effort.steps + steps {
+    not search.has_finished_after(steps - 1)
+  }
+
+  if steps > 0 { was_unfinished(search, steps - 1) }
 }
 
 internal proof fn stays_finished(search: Search, first: Int, later: Int) {

@@ -1,0 +1,237 @@
+// Why a Scheduler's heap and its turns come to the same thing as the rota's single steps.
+
+part of scheduler
+
+// Whether these are just the jobs that are waiting in the slots, each of them once.
+spec fn agree(jobs: [Job], slots: [Slot?], starts: [Decoder]) -> Bool {
+  opaque
+  slots.size == starts.size
+    and (every job in jobs {
+      job.id < slots.size and identical(slots[job.id], job.slot(starts))
+    })
+    and every id in 0..slots.size {
+      jobs.count(job => job.id == id) == Int(slots[id] is not none)
+    }
+}
+
+spec fn Job.slot(self, starts: [Decoder]) -> Slot? {
+  start = try starts.get(@id)
+  Slot { start: start.search, turn_size: @turn_size, turn_end: @turn_end, steps: @steps() }
+}
+
+proof fn no_jobs_means_no_slots(slots: [Slot?], starts: [Decoder]) {
+  claim agree([], slots, starts)
+    == (slots.size == starts.size and every id in 0..slots.size { slots[id] is none })
+
+  unfold agree([], slots, starts)
+}
+
+proof fn the_first_job_is_next(job: Job, jobs: [Job], plan: Rota, starts: [Decoder]) {
+  require agree(jobs, plan.slots, starts), jobs.size > 0, identical(job, jobs[0])
+  require is_minimum(job, jobs, goes_before)
+
+  claim plan.is_next(job.id) and identical(plan.slots[job.id], job.slot(starts))
+
+  unfold agree(jobs, plan.slots, starts)
+  prove every id in 0..plan.slots.size {
+    if plan.slots[id] is some(rival) {
+      job.turn_end < rival.turn_end or (job.turn_end == rival.turn_end and job.id <= id)
+    }
+  } by {
+    count_range(jobs, other => other.id == id)
+  }
+}
+
+proof fn popping_empties_a_slot(
+  job: Job,
+  jobs: [Job],
+  rest: [Job],
+  slots: [Slot?],
+  starts: [Decoder],
+) {
+  require agree(jobs, slots, starts), is_permutation(rest + [job], jobs)
+
+  claim job.id < slots.size and agree(rest, slots.with_item_at(job.id, none), starts)
+
+  unfold agree(jobs, slots, starts)
+  prove jobs.has(job)
+  prove every id: Int {
+    rest.count(other => other.id == id) + Int(job.id == id) == jobs.count(other => other.id == id)
+  }
+
+  prove rest.count(other => other.id == job.id) == 0
+  prove every other in rest { other.id != job.id and jobs.has(other) }
+  unfold agree(rest, slots.with_item_at(job.id, none), starts)
+}
+
+proof fn pushing_fills_a_slot(
+  job: Job,
+  rest: [Job],
+  jobs: [Job],
+  slots: [Slot?],
+  starts: [Decoder],
+) {
+  require agree(rest, slots, starts), is_permutation(jobs, rest + [job])
+  require job.id < slots.size, slots[job.id] is none
+
+  claim agree(jobs, slots.with_item_at(job.id, job.slot(starts)), starts)
+
+  unfold agree(rest, slots, starts)
+  prove every id: Int {
+    rest.count(other => other.id == id) + Int(job.id == id) == jobs.count(other => other.id == id)
+  }
+
+  prove every other in rest { other.id != job.id }
+  prove every other in jobs { identical(other, job) or rest.has(other) }
+  unfold agree(jobs, slots.with_item_at(job.id, job.slot(starts)), starts)
+}
+
+proof fn a_new_slot_is_empty(jobs: [Job], slots: [Slot?], starts: [Decoder], start: Decoder) {
+  require agree(jobs, slots, starts)
+
+  claim slots.size == starts.size and agree(jobs, slots + [none], starts + [start])
+
+  unfold agree(jobs, slots, starts)
+  prove jobs.count(job => job.id == slots.size) == 0
+  unfold agree(jobs, slots + [none], starts + [start])
+}
+
+proof fn giving_up_empties_slots(
+  jobs: [Job],
+  kept: [Job],
+  plan: Rota,
+  starts: [Decoder],
+  min_steps: Int,
+) {
+  require agree(jobs, plan.slots, starts)
+  require is_permutation(kept, jobs.filter(job => job.steps() < min_steps))
+
+  claim agree(kept, plan.after_giving_up(min_steps).slots, starts)
+
+  slots = plan.after_giving_up(min_steps).slots
+  unfold agree(jobs, plan.slots, starts)
+  prove every job in kept { jobs.has(job) and job.steps() < min_steps }
+  prove every id in 0..slots.size {
+    kept.count(job => job.id == id) == Int(slots[id] is not none)
+  } by {
+    prove kept.count(job => job.id == id)
+      == jobs.count(job => job.id == id and job.steps() < min_steps)
+    if slots[id] is none {
+      count_range(jobs, job => job.id == id and job.steps() < min_steps)
+    } else {
+      count_same(jobs, job => job.id == id and job.steps() < min_steps, job => job.id == id)
+    }
+  }
+
+  unfold agree(kept, slots, starts)
+}
+
+spec fn Job.has_had_a_turn_since(self, before: Job) -> Bool {
+  @id == before.id
+    and @turn_size == before.turn_size
+    and before.steps() < @steps() <= before.turn_end
+    and @turn_end
+      == (if @steps() == before.turn_end { @steps() + @turn_size } else { before.turn_end })
+    and identical(some(@decoder.search), before.decoder.search.after(@steps() - before.steps()))
+}
+
+proof fn a_turn_follows_the_rota(before: Job, job: Job, plan: Rota, starts: [Decoder]) {
+  require before.has_come_from(starts), job.has_had_a_turn_since(before)
+  require plan.is_next(job.id), identical(plan.slots[job.id], before.slot(starts))
+
+  spec later = plan.after(job.steps() - before.steps())
+
+  claim job.has_come_from(starts) and later.spent == plan.spent + job.steps() - before.steps()
+  claim if job.decoder.is_finished() {
+    identical(later.slots, plan.slots.with_item_at(job.id, none))
+      and later.finished == plan.finished + [Progress { id: job.id, steps: job.steps() }]
+  } else {
+    identical(later.slots, plan.slots.with_item_at(job.id, job.slot(starts)))
+      and later.finished == plan.finished
+  }
+
+  start = starts[job.id].search
+  taken = job.steps() - before.steps()
+  after_in_parts(start, before.steps(), taken)
+  was_unfinished(start, job.steps())
+  if before.slot(starts) is some(slot) { rota.a_turn_is_single_steps(plan, job.id, slot, taken) }
+}
+
+// One pass of the loop in `run`. It pops the first of `jobs` and leaves `others`, and that job's
+// turn makes it `turned`. Then it's pushed back unless it has finished, which leaves `later_jobs`.
+proof fn a_pass_follows_the_rota(
+  jobs: [Job],
+  others: [Job],
+  turned: Job,
+  later_jobs: [Job],
+  plan: Rota,
+  starts: [Decoder],
+) {
+  require agree(jobs, plan.slots, starts), jobs.size > 0, is_minimum(jobs[0], jobs, goes_before)
+  require is_permutation(others + [jobs[0]], jobs)
+  require jobs[0].has_come_from(starts), turned.has_had_a_turn_since(jobs[0])
+  require if turned.decoder.is_finished() {
+    identical(later_jobs, others)
+  } else {
+    is_permutation(later_jobs, others + [turned])
+  }
+
+  spec taken = turned.steps() - jobs[0].steps()
+  spec has_left = turned.decoder.is_finished()
+  spec later = plan.after(taken)
+
+  claim turned.has_come_from(starts) and agree(later_jobs, later.slots, starts)
+  claim later.spent == plan.spent + taken
+  claim later.finished
+    == if has_left {
+      plan.finished + [Progress { id: turned.id, steps: turned.steps() }]
+    } else {
+      plan.finished
+    }
+
+  claim later_jobs.sum(job => job.steps()) + (if has_left { turned.steps() } else { 0 })
+    == jobs.sum(job => job.steps()) + taken
+  claim every id: Int {
+    later_jobs.count(job => job.id == id) + Int(has_left and turned.id == id)
+      == jobs.count(job => job.id == id)
+  }
+
+  the_first_job_is_next(jobs[0], jobs, plan, starts)
+  popping_empties_a_slot(jobs[0], jobs, others, plan.slots, starts)
+  a_turn_follows_the_rota(jobs[0], turned, plan, starts)
+  emptied = plan.slots.with_item_at(turned.id, none)
+  if not has_left {
+    pushing_fills_a_slot(turned, others, later_jobs, emptied, starts)
+    prove identical(later.slots, emptied.with_item_at(turned.id, turned.slot(starts)))
+  }
+}
+
+proof fn spare_budget_changes_nothing(plan: Rota, starts: [Decoder], used: Int, spare: Int) {
+  require used >= 0, spare >= 0, agree([], plan.after(used).slots, starts)
+
+  claim identical(plan.after(used + spare), plan.after(used))
+
+  no_jobs_means_no_slots(plan.after(used).slots, starts)
+  rota.an_idle_rota_stays_as_it_is(plan.after(used), spare)
+  rota.budgets_add_up(plan, used, spare)
+}
+
+proof fn adding_fills_a_new_slot(
+  job: Job,
+  jobs: [Job],
+  later_jobs: [Job],
+  plan: Rota,
+  starts: [Decoder],
+) {
+  require agree(jobs, plan.slots, starts), is_permutation(later_jobs, jobs + [job])
+  require job.id == starts.size, job.steps() == 0, job.turn_end == job.turn_size
+
+  spec later = plan.with_frame(job.decoder.search, job.turn_size)
+  spec later_starts = starts + [job.decoder]
+
+  claim agree(later_jobs, later.slots, later_starts)
+
+  a_new_slot_is_empty(jobs, plan.slots, starts, job.decoder)
+  pushing_fills_a_slot(job, jobs, later_jobs, plan.slots + [none], later_starts)
+  prove identical(later.slots, (plan.slots + [none]).with_item_at(job.id, job.slot(later_starts)))
+}

@@ -1,0 +1,106 @@
+// What a Scheduler should do, said as plainly as possible. It has no heap and no turns to cut
+// short, and chooses a frame afresh for every step. It's only for proofs, and scheduler.stet is
+// proved to follow it, so keep the two independent.
+
+import ./search { Search, stays_finished }
+
+// A waiting frame, which began as `start`. Its turn ends when it has had `turn_end` steps.
+internal spec data Slot { start: Search, turn_size: Int, turn_end: Int, steps: Int }
+
+// A frame, and the steps that it has had.
+internal spec data Progress { id: Int, steps: Int }
+
+// `slots` goes by id, and has none for a frame that has left. `finished` is in order of finishing.
+internal spec data Rota { slots: List<Slot?>, finished: List<Progress>, spent: Int }
+
+internal spec fn Rota.with_frame(self, start: Search, turn_size: Int) -> Rota {
+  slot = Slot { start, turn_size, turn_end: turn_size, steps: 0 }
+  Rota { ..self, slots: @slots + [some(slot)] }
+}
+
+internal spec fn Rota.after_giving_up(self, min_steps: Int) -> Rota {
+  slots =
+    @slots.map(slot => if slot is some(kept) and kept.steps < min_steps { slot } else { none })
+  Rota { ..self, slots }
+}
+
+// The rota once this many steps have been offered to it, one at a time.
+internal spec fn Rota.after(self, budget: Int) -> Rota {
+  if budget <= 0 { self } else { @after(budget - 1).stepped() }
+}
+
+spec fn Rota.stepped(self) -> Rota {
+  id = range_list(0, @slots.size).find_where(id => @is_next(id)) else return self
+  @given(id, 1)
+}
+
+// A step goes to the frame whose turn ends soonest, and a tie to the one that was added first.
+internal spec fn Rota.is_next(self, id: Int) -> Bool {
+  0 <= id < @slots.size and @slots[id] is some(slot) and every other in 0..@slots.size {
+    if @slots[other] is some(rival) {
+      slot.turn_end < rival.turn_end or (slot.turn_end == rival.turn_end and id <= other)
+    }
+  }
+}
+
+// The rota once a frame has taken some more steps of its turn.
+internal spec fn Rota.given(self, id: Int, more: Int) -> Rota {
+  if not (0 <= id < @slots.size) { return self }
+  slot = @slots[id] else return self
+  steps = slot.steps + more
+  spent = @spent + more
+  if slot.start.has_finished_after(steps) {
+    finished = @finished + [Progress { id, steps }]
+    return Rota { slots: @slots.with_item_at(id, none), finished, spent }
+  }
+
+  turn_end = if steps == slot.turn_end { steps + slot.turn_size } else { slot.turn_end }
+  Rota { ..self, slots: @slots.with_item_at(id, some(Slot { ..slot, steps, turn_end })), spent }
+}
+
+internal proof fn budgets_add_up(rota: Rota, first: Int, second: Int) {
+  require first >= 0, second >= 0
+
+  claim identical(rota.after(first).after(second), rota.after(first + second))
+
+  if second > 0 { budgets_add_up(rota, first, second - 1) }
+}
+
+internal proof fn an_idle_rota_stays_as_it_is(rota: Rota, budget: Int) {
+  require every id in 0..rota.slots.size { rota.slots[id] is none }
+
+  claim identical(rota.after(budget), rota)
+
+  if budget > 0 { an_idle_rota_stays_as_it_is(rota, budget - 1) }
+}
+
+proof fn a_step_goes_to_the_next(rota: Rota, id: Int) {
+  require rota.is_next(id)
+
+  claim identical(rota.stepped(), rota.given(id, 1))
+
+  prove every other in 0..rota.slots.size {
+    if rota.is_next(other) { other == id }
+  }
+
+  prove rota.is_next(range_list(0, rota.slots.size)[id])
+}
+
+// The next frame stays next until its turn ends or it finishes, so it can take those steps at once.
+internal proof fn a_turn_is_single_steps(rota: Rota, id: Int, slot: Slot, taken: Int) {
+  require rota.is_next(id), identical(rota.slots[id], some(slot))
+  require slot.steps >= 0, 0 < taken <= slot.turn_end - slot.steps
+  require not slot.start.has_finished_after(slot.steps + taken - 1)
+
+  claim identical(rota.after(taken), rota.given(id, taken))
+
+  if taken == 1 {
+    prove identical(rota.after(0), rota)
+    a_step_goes_to_the_next(rota, id)
+  } else {
+    stays_finished(slot.start, slot.steps + taken - 2, slot.steps + taken - 1)
+    a_turn_is_single_steps(rota, id, slot, taken - 1)
+    a_step_goes_to_the_next(rota.given(id, taken - 1), id)
+    prove identical(rota.given(id, taken - 1).given(id, 1), rota.given(id, taken))
+  }
+}
