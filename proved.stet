@@ -8,7 +8,8 @@ must terminate
 
 import ./decoder { Decoder }
 import ./fano
-import ./scheduler { Report }
+import ./rota
+import ./scheduler { Report, Scheduler, progress }
 import ./search
 
 // However a frame's steps are divided into turns, its decoder ends up just as if it had been given
@@ -50,4 +51,51 @@ pub fn a_true_report_matches_a_lone_decoder(report: Report, start: Decoder, limi
   prove identical(some(alone.search), start.search.after(report.effort.steps))
   prove report.outcome.is_right_for(alone.search)
   alone.outcome() == report.outcome and alone.effort() == report.effort
+}
+
+// However a budget is split among calls of `run`, the reports and their order are the same as if it
+// had been given at once. So is all that's left: the last two lines cover whatever is called next.
+pub fn splitting_a_budget_makes_no_difference(
+  queue: Scheduler,
+  budgets: [Size],
+) -> ProofOnly<Bool> {
+  proved require budgets.sum() <= Size.largest(), queue.spent + budgets.sum() <= search.max_steps
+
+  claim result
+
+  var in_parts = copy queue, reports = List<Report>(), total: Size = 0
+  for at, budget in budgets {
+    invariant total == budgets[..at].sum() and in_parts.spent <= queue.spent + total
+    invariant identical(in_parts.plan, queue.plan.after(total))
+      and identical(in_parts.starts, queue.starts)
+    invariant in_parts.plan.finished == queue.plan.finished + progress(reports)
+    invariant every report in reports { report.is_true(queue.starts) }
+
+    proof rota.budgets_add_up(queue.plan, total, budget)
+    reports.append(in_parts.run(budget))
+    total += budget
+  }
+
+  var at_once = copy queue
+  expected = at_once.run(total)
+  (left, expected_left) = (in_parts.unfinished(), at_once.unfinished())
+  proof true_reports_are_unique(reports, expected, queue.starts)
+  proof true_reports_are_unique(left, expected_left, queue.starts)
+  proof_only(
+    reports == expected
+      and left == expected_left
+      and in_parts.spent == at_once.spent
+      and identical(in_parts.plan, at_once.plan)
+      and identical(in_parts.starts, at_once.starts)
+  )
+}
+
+proof fn true_reports_are_unique(a: [Report], b: [Report], starts: [Decoder]) {
+  require progress(a) == progress(b)
+  require every report in a { report.is_true(starts) }
+  require every report in b { report.is_true(starts) }
+
+  claim a == b
+
+  prove every i in 0..a.size { a[i] == b[i] } by { prove progress(a)[i] == progress(b)[i] }
 }

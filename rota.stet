@@ -24,6 +24,18 @@ internal spec fn Rota.after_giving_up(self, min_steps: Int) -> Rota {
   Rota { ..self, slots }
 }
 
+// The waiting frames that have had at least `min_steps`, in order of their ids.
+internal spec fn Rota.waiting(self, min_steps: Int) -> [Progress] {
+  range_list(0, @slots.size)
+    .map(id => Progress { id, steps: @steps_of(id) else -1 })
+    .filter(frame => frame.steps >= min_steps)
+}
+
+// The steps that a frame has had, or none if it isn't waiting.
+internal spec fn Rota.steps_of(self, id: Int) -> Int? {
+  if 0 <= id < @slots.size and @slots[id] is some(slot) { slot.steps } else { none }
+}
+
 // The rota once this many steps have been offered to it, one at a time.
 internal spec fn Rota.after(self, budget: Int) -> Rota {
   if budget <= 0 { self } else { @after(budget - 1).stepped() }
@@ -103,4 +115,21 @@ internal proof fn a_turn_is_single_steps(rota: Rota, id: Int, slot: Slot, taken:
     a_step_goes_to_the_next(rota.given(id, taken - 1), id)
     prove identical(rota.given(id, taken - 1).given(id, 1), rota.given(id, taken))
   }
+}
+
+internal proof fn is_listed(rota: Rota, frame: Progress, min_steps: Int) {
+  require min_steps >= 0
+
+  claim rota.waiting(min_steps).has(frame)
+    == (rota.steps_of(frame.id) == frame.steps and frame.steps >= min_steps)
+
+  if 0 <= frame.id < rota.slots.size {
+    all = range_list(0, rota.slots.size)
+      .map(id => Progress { id, steps: rota.steps_of(id) else -1 })
+    prove all[frame.id].id == frame.id
+  }
+}
+
+internal proof fn the_waiting_are_in_order(rota: Rota, min_steps: Int) {
+  claim rota.waiting(min_steps).strictly_sorted((a, b) => a.id < b.id)
 }

@@ -169,9 +169,12 @@ pub fn Scheduler.unfinished(self) -> List<Report> {
   claim every id: Int { times_reported(result, id) == @times_waiting(id) }
   claim every report in result { report.outcome is :unfinished }
   claim every report in result { report.is_true(@starts) }
+  claim progress(result) == @plan.waiting(0)
 
   var reports = @waiting.unordered().map(job => job.report())
+  spec unsorted = reports
   reports.sort_by(report => report.id)
+  proof sorted_reports_list_the_slots(@waiting.items(), unsorted, reports, @plan, @starts, 0)
   reports
 }
 
@@ -193,6 +196,7 @@ pub fn Scheduler.give_up(edit self, min_steps: Size = 0) -> List<Report> {
 
   claim every report in result { report.is_true(@starts) }
   claim identical(@plan, (old @plan).after_giving_up(min_steps))
+  claim progress(result) == (old @plan).waiting(min_steps)
 
   var dropped = List<Report>()
   jobs = replace(edit @waiting, Heap()).into_list()
@@ -210,6 +214,7 @@ pub fn Scheduler.give_up(edit self, min_steps: Size = 0) -> List<Report> {
     }
 
     invariant every report in dropped { report.is_true(@starts) }
+    invariant progress(dropped) == job_progress(all_jobs[..at], min_steps)
     invariant is_heap(@waiting.items(), goes_before)
     invariant is_permutation(
       @waiting.items(),
@@ -225,7 +230,9 @@ pub fn Scheduler.give_up(edit self, min_steps: Size = 0) -> List<Report> {
 
   proof giving_up_empties_slots(all_jobs, @waiting.items(), @plan, @starts, min_steps)
   @plan = proof_only(@plan.after_giving_up(min_steps))
+  spec unsorted = dropped
   dropped.sort_by(report => report.id)
+  proof sorted_reports_list_the_slots(all_jobs, unsorted, dropped, old @plan, @starts, min_steps)
   dropped
 }
 

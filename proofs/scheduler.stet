@@ -235,3 +235,79 @@ proof fn adding_fills_a_new_slot(
   pushing_fills_a_slot(job, jobs, later_jobs, plan.slots + [none], later_starts)
   prove identical(later.slots, (plan.slots + [none]).with_item_at(job.id, job.slot(later_starts)))
 }
+
+spec fn job_progress(jobs: [Job], min_steps: Int) -> [Progress] {
+  jobs
+    .filter(job => job.steps() >= min_steps)
+    .map(job => Progress { id: job.id, steps: job.steps() })
+}
+
+proof fn jobs_list_the_slots(jobs: [Job], plan: Rota, starts: [Decoder], min_steps: Int) {
+  require agree(jobs, plan.slots, starts), min_steps >= 0
+
+  spec listed = job_progress(jobs, min_steps)
+
+  claim every id: Int { listed.count(frame => frame.id == id) <= 1 }
+  claim every frame in listed { plan.waiting(min_steps).has(frame) }
+  claim every frame in plan.waiting(min_steps) { listed.has(frame) }
+
+  unfold agree(jobs, plan.slots, starts)
+  prove every id: Int {
+    listed.count(frame => frame.id == id) <= jobs.count(job => job.id == id)
+  }
+
+  prove every frame in listed {
+    plan.steps_of(frame.id) == frame.steps and frame.steps >= min_steps
+  }
+
+  prove every frame in listed { plan.waiting(min_steps).has(frame) } by {
+    rota.is_listed(plan, frame, min_steps)
+  }
+
+  prove every frame in plan.waiting(min_steps) { listed.has(frame) } by {
+    rota.is_listed(plan, frame, min_steps)
+    count_range(jobs, job => job.id == frame.id)
+    if jobs.first_where(job => job.id == frame.id) is some(job) {
+      prove job.steps() == frame.steps
+      prove jobs.filter(other => other.steps() >= min_steps).has(job)
+    }
+  }
+}
+
+proof fn sorted_reports_list_the_slots(
+  jobs: [Job],
+  unsorted: [Report],
+  reports: [Report],
+  plan: Rota,
+  starts: [Decoder],
+  min_steps: Int,
+) {
+  require agree(jobs, plan.slots, starts), min_steps >= 0
+  require progress(unsorted) == job_progress(jobs, min_steps), is_permutation(reports, unsorted)
+  require every i in 1..reports.size { reports[i - 1].id <= reports[i].id }
+
+  claim progress(reports) == plan.waiting(min_steps)
+
+  listed = progress(reports)
+  jobs_list_the_slots(jobs, plan, starts, min_steps)
+  prove is_permutation(listed, job_progress(jobs, min_steps))
+  prove every id: Int {
+    times_reported(unsorted, id) == progress(unsorted).count(frame => frame.id == id)
+  }
+
+  prove every id: Int { times_reported(reports, id) <= 1 }
+  ids_rise(reports)
+  rota.the_waiting_are_in_order(plan, min_steps)
+  same_members_sorted(listed, plan.waiting(min_steps), (a, b) => a.id < b.id)
+}
+
+proof fn ids_rise(reports: [Report]) {
+  require every i in 1..reports.size { reports[i - 1].id <= reports[i].id }
+  require every id: Int { times_reported(reports, id) <= 1 }
+
+  claim every i in 1..reports.size { reports[i - 1].id < reports[i].id } by {
+    prove times_reported(reports, reports[i].id) <= 1
+    prove times_reported(reports[..i + 1], reports[i].id) <= 1
+    prove times_reported(reports[..i], reports[i].id) == 0
+  }
+}
