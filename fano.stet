@@ -67,6 +67,18 @@ pub fn decode_all(code: Code, metric: Metric, frames: [List<i8>], budget: Size) 
     result.sum(report => report.effort.steps) == budget
   }
 
+  // A stubborn frame doesn't hold up the others. If a frame is left unfinished, none has had more
+  // steps than it by over one of its turns, which is 4 steps for each bit, or 2 for each soft bit.
+  claim if succeeds {
+    every left in result {
+      if left.outcome is :unfinished {
+        every report in result {
+          report.effort.steps <= left.effort.steps + 2 * frames[left.id].size
+        }
+      }
+    }
+  }
+
   var queue = Scheduler.new()
   for at, soft in frames {
     invariant queue.spent == 0 and queue.waiting_steps() == 0 and queue.next_id == at
@@ -75,10 +87,23 @@ pub fn decode_all(code: Code, metric: Metric, frames: [List<i8>], budget: Size) 
       Decoder.new(code, metric, frames[id]) returns start and identical(queue.starts[id], start)
     }
 
+    invariant queue.steps_per_bit == 4
+      and queue.plan.is_new(frames[..at].map(soft => 2 * soft.size))
+
     _ = queue.add(code, metric, soft)
   }
 
+  spec plan = queue.plan
   var reports = queue.run(budget)
-  reports.append(queue.give_up())
+  spec finished = reports
+  dropped = queue.give_up()
+  proof scheduler.a_batch_is_fair(
+    plan,
+    frames.map(soft => 2 * soft.size),
+    budget,
+    finished,
+    dropped,
+  )
+  reports.append(dropped)
   reports
 }

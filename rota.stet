@@ -70,6 +70,45 @@ internal spec fn Rota.given(self, id: Int, more: Int) -> Rota {
   Rota { ..self, slots: @slots.with_item_at(id, some(Slot { ..slot, steps, turn_end })), spent }
 }
 
+// Whether no waiting frame has been held up since `earlier`. That is, every frame that has taken a
+// step since then is at most one of that frame's turns ahead of it, even if it went on to finish.
+internal spec fn Rota.is_fair_since(self, earlier: Rota) -> Bool {
+  @none_is_past(earlier, slot => slot.steps + slot.turn_size)
+}
+
+spec fn Rota.none_is_past(self, earlier: Rota, limit: fn(Slot) -> Int) -> Bool {
+  every id in 0..@slots.size {
+    if @slots[id] is some(slot) {
+      (every at in earlier.finished.size..@finished.size { @finished[at].steps <= limit(slot) })
+        and every other in 0..@slots.size {
+          if @steps_of(other) is some(steps) {
+            steps == earlier.steps_of(other) or steps <= limit(slot)
+          }
+        }
+    }
+  }
+}
+
+// Whether each waiting frame is somewhere within a turn.
+internal spec fn Rota.is_valid(self) -> Bool {
+  every id in 0..@slots.size {
+    if @slots[id] is some(slot) {
+      0 <= slot.steps < slot.turn_end <= slot.steps + slot.turn_size
+    }
+  }
+}
+
+// Whether frames with these sizes of turn have been added, and nothing else has happened.
+internal spec fn Rota.is_new(self, turn_sizes: [Int]) -> Bool {
+  @finished.size == 0 and @slots.size == turn_sizes.size and every id in 0..@slots.size {
+    @slots[id] is some(slot)
+      and slot.steps == 0
+      and 0 < slot.turn_end
+      and slot.turn_end == turn_sizes[id]
+      and slot.turn_size == turn_sizes[id]
+  }
+}
+
 internal proof fn budgets_add_up(rota: Rota, first: Int, second: Int) {
   require first >= 0, second >= 0
 
@@ -132,4 +171,37 @@ internal proof fn is_listed(rota: Rota, frame: Progress, min_steps: Int) {
 
 internal proof fn the_waiting_are_in_order(rota: Rota, min_steps: Int) {
   claim rota.waiting(min_steps).strictly_sorted((a, b) => a.id < b.id)
+}
+
+internal proof fn is_fair(rota: Rota, budget: Int) {
+  require rota.is_valid()
+
+  spec later = rota.after(budget)
+
+  claim later.is_fair_since(rota)
+  claim later.is_valid() and later.none_is_past(rota, slot => slot.turn_end)
+  claim later.slots.size == rota.slots.size
+  claim every id in 0..later.slots.size {
+    if later.slots[id] is some(slot) {
+      rota.slots[id] is some(first) and first.turn_size == slot.turn_size
+    }
+  }
+
+  if budget > 0 {
+    is_fair(rota, budget - 1)
+    before = rota.after(budget - 1)
+    if range_list(0, before.slots.size).find_where(id => before.is_next(id)) is some(id) {
+      prove before.is_next(id) and identical(later, before.given(id, 1))
+      a_step_is_fair(rota, before, id)
+    } else {
+      prove identical(later, before)
+    }
+  }
+}
+
+proof fn a_step_is_fair(earlier: Rota, rota: Rota, id: Int) {
+  require rota.is_valid(), rota.is_next(id), rota.none_is_past(earlier, slot => slot.turn_end)
+
+  claim rota.given(id, 1).is_valid()
+  claim rota.given(id, 1).none_is_past(earlier, slot => slot.turn_end)
 }

@@ -24,10 +24,11 @@ pub type StepsPerBit = u16 where it >= 1
 // `turn_end` is the decoder's step count at which its turn ends. A turn that the budget cuts short
 // is carried on later, so it makes no difference how a budget is split up.
 type Job { id: Size, turn_size: Int, turn_end: Int, decoder: Decoder }
-  claim 0 < @turn_size <= @turn_end and 0 <= @decoder.effort().steps < @turn_end
+  claim 0 < @turn_size <= @turn_end
+    and 0 <= @decoder.effort().steps < @turn_end <= @decoder.effort().steps + @turn_size
 
 pub type Scheduler {
-  steps_per_bit: StepsPerBit,
+  internal readonly steps_per_bit: StepsPerBit,
   waiting: Heap<Job>,
 
   // How many frames have been added.
@@ -121,6 +122,11 @@ pub fn Scheduler.run(edit self, budget: Size) -> List<Report> {
   claim identical(@plan, (old @plan).after(budget))
   claim @plan.finished == old @plan.finished + progress(result)
 
+  // A stubborn frame doesn't hold up the others.
+  claim @plan.is_fair_since(old @plan)
+
+  proof slots_are_valid(@waiting.items(), @plan, @starts)
+  proof rota.is_fair(@plan, budget)
   var finished = List<Report>(), left = budget
   while left > 0 {
     invariant left <= budget and @spent == old @spent + budget - left

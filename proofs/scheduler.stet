@@ -311,3 +311,68 @@ proof fn ids_rise(reports: [Report]) {
     prove times_reported(reports[..i], reports[i].id) == 0
   }
 }
+
+proof fn slots_are_valid(jobs: [Job], plan: Rota, starts: [Decoder]) {
+  require agree(jobs, plan.slots, starts)
+  require every job in jobs {
+    0 <= job.steps() < job.turn_end <= job.steps() + job.turn_size
+  }
+
+  claim plan.is_valid()
+
+  unfold agree(jobs, plan.slots, starts)
+  prove every id in 0..plan.slots.size {
+    if plan.slots[id] is some(slot) {
+      0 <= slot.steps < slot.turn_end <= slot.steps + slot.turn_size
+    }
+  } by {
+    count_range(jobs, job => job.id == id)
+  }
+}
+
+internal proof fn a_batch_is_fair(
+  plan: Rota,
+  turn_sizes: [Int],
+  budget: Int,
+  finished: [Report],
+  dropped: [Report],
+) {
+  spec later = plan.after(budget)
+
+  require plan.is_new(turn_sizes),
+    progress(finished) == later.finished,
+    progress(dropped) == later.waiting(0)
+
+  claim every left in dropped {
+    left.id < turn_sizes.size and every report in finished + dropped {
+      report.effort.steps <= left.effort.steps + turn_sizes[left.id]
+    }
+  }
+
+  rota.is_fair(plan, budget)
+  prove every at in 0..dropped.size {
+    later.steps_of(dropped[at].id) == dropped[at].effort.steps
+  } by {
+    rota.is_listed(later, progress(dropped)[at], 0)
+  }
+
+  prove every at in 0..finished.size { finished[at].effort.steps == later.finished[at].steps }
+  prove every left in dropped {
+    left.id < turn_sizes.size
+      and later.slots[left.id] is some(slot)
+      and slot.steps == left.effort.steps
+      and slot.turn_size == turn_sizes[left.id]
+  }
+
+  prove every left in dropped {
+    every report in finished {
+      report.effort.steps <= left.effort.steps + turn_sizes[left.id]
+    }
+  }
+
+  prove every left in dropped {
+    every report in dropped {
+      report.effort.steps <= left.effort.steps + turn_sizes[left.id]
+    }
+  }
+}
