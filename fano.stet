@@ -82,7 +82,6 @@ pub fn decode_all(code: Code, metric: Metric, frames: [List<i8>], budget: Size) 
   var queue = Scheduler.new()
   for at, soft in frames {
     invariant queue.spent == 0 and queue.waiting_steps() == 0 and queue.next_id == at
-    invariant every id: Int { queue.times_waiting(id) == Int(0 <= id < at) }
     invariant every id in 0..at {
       Decoder.new(code, metric, frames[id]) returns start and identical(queue.starts[id], start)
     }

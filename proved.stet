@@ -48,8 +48,6 @@ pub fn a_true_report_matches_a_lone_decoder(report: Report, start: Decoder, limi
   var alone = copy start
   alone.run(limit)
   proof search.stays_finished(start.search, report.effort.steps, limit)
-  prove identical(some(alone.search), start.search.after(report.effort.steps))
-  prove report.outcome.is_right_for(alone.search)
   alone.outcome() == report.outcome and alone.effort() == report.effort
 }
 
@@ -96,6 +94,4 @@ proof fn true_reports_are_unique(a: [Report], b: [Report], starts: [Decoder]) {
   require every report in b { report.is_true(starts) }
 
   claim a == b
-
-  prove every i in 0..a.size { a[i] == b[i] } by { prove progress(a)[i] == progress(b)[i] }
 }

@@ -129,12 +129,6 @@ proof fn a_step_goes_to_the_next(rota: Rota, id: Int) {
   require rota.is_next(id)
 
   claim identical(rota.stepped(), rota.given(id, 1))
-
-  prove every other in 0..rota.slots.size {
-    if rota.is_next(other) { other == id }
-  }
-
-  prove rota.is_next(range_list(0, rota.slots.size)[id])
 }
 
 // The next frame stays next until its turn ends or it finishes, so it can take those steps at once.
@@ -149,10 +143,8 @@ internal proof fn a_turn_is_single_steps(rota: Rota, id: Int, slot: Slot, taken:
     prove identical(rota.after(0), rota)
     a_step_goes_to_the_next(rota, id)
   } else {
-    stays_finished(slot.start, slot.steps + taken - 2, slot.steps + taken - 1)
     a_turn_is_single_steps(rota, id, slot, taken - 1)
     a_step_goes_to_the_next(rota.given(id, taken - 1), id)
-    prove identical(rota.given(id, taken - 1).given(id, 1), rota.given(id, taken))
   }
 }
 
@@ -191,10 +183,7 @@ internal proof fn is_fair(rota: Rota, budget: Int) {
     is_fair(rota, budget - 1)
     before = rota.after(budget - 1)
     if range_list(0, before.slots.size).find_where(id => before.is_next(id)) is some(id) {
-      prove before.is_next(id) and identical(later, before.given(id, 1))
       a_step_is_fair(rota, before, id)
-    } else {
-      prove identical(later, before)
     }
   }
 }

@@ -56,7 +56,6 @@ pub fn Scheduler.new(steps_per_bit: StepsPerBit = 4) -> Scheduler {
   claim result.steps_per_bit == steps_per_bit
   claim result.plan.slots.size == 0 and result.plan.finished.size == 0
 
-  proof no_jobs_means_no_slots([], [])
   Scheduler { steps_per_bit, waiting: Heap() }
 }
 

@@ -78,7 +78,6 @@ internal simd fn Search.run(edit self, limit: Size) {
   claim never allocates
 
   for taken in 0..limit {
-    invariant @is_sound() and @effort.steps == old @effort.steps + taken
     invariant identical(some(self), (old self).after(taken))
 
     if @is_finished() {

@@ -19,27 +19,11 @@ spec fn Job.slot(self, starts: [Decoder]) -> Slot? {
   Slot { start: start.search, turn_size: @turn_size, turn_end: @turn_end, steps: @steps() }
 }
 
-proof fn no_jobs_means_no_slots(slots: [Slot?], starts: [Decoder]) {
-  claim agree([], slots, starts)
-    == (slots.size == starts.size and every id in 0..slots.size { slots[id] is none })
-
-  unfold agree([], slots, starts)
-}
-
 proof fn the_first_job_is_next(job: Job, jobs: [Job], plan: Rota, starts: [Decoder]) {
   require agree(jobs, plan.slots, starts), jobs.size > 0, identical(job, jobs[0])
   require is_minimum(job, jobs, goes_before)
 
   claim plan.is_next(job.id) and identical(plan.slots[job.id], job.slot(starts))
-
-  unfold agree(jobs, plan.slots, starts)
-  prove every id in 0..plan.slots.size {
-    if plan.slots[id] is some(rival) {
-      job.turn_end < rival.turn_end or (job.turn_end == rival.turn_end and job.id <= id)
-    }
-  } by {
-    count_range(jobs, other => other.id == id)
-  }
 }
 
 proof fn popping_empties_a_slot(
@@ -53,15 +37,7 @@ proof fn popping_empties_a_slot(
 
   claim job.id < slots.size and agree(rest, slots.with_item_at(job.id, none), starts)
 
-  unfold agree(jobs, slots, starts)
-  prove jobs.has(job)
-  prove every id: Int {
-    rest.count(other => other.id == id) + Int(job.id == id) == jobs.count(other => other.id == id)
-  }
-
-  prove rest.count(other => other.id == job.id) == 0
   prove every other in rest { other.id != job.id and jobs.has(other) }
-  unfold agree(rest, slots.with_item_at(job.id, none), starts)
 }
 
 proof fn pushing_fills_a_slot(
@@ -75,25 +51,6 @@ proof fn pushing_fills_a_slot(
   require job.id < slots.size, slots[job.id] is none
 
   claim agree(jobs, slots.with_item_at(job.id, job.slot(starts)), starts)
-
-  unfold agree(rest, slots, starts)
-  prove every id: Int {
-    rest.count(other => other.id == id) + Int(job.id == id) == jobs.count(other => other.id == id)
-  }
-
-  prove every other in rest { other.id != job.id }
-  prove every other in jobs { identical(other, job) or rest.has(other) }
-  unfold agree(jobs, slots.with_item_at(job.id, job.slot(starts)), starts)
-}
-
-proof fn a_new_slot_is_empty(jobs: [Job], slots: [Slot?], starts: [Decoder], start: Decoder) {
-  require agree(jobs, slots, starts)
-
-  claim slots.size == starts.size and agree(jobs, slots + [none], starts + [start])
-
-  unfold agree(jobs, slots, starts)
-  prove jobs.count(job => job.id == slots.size) == 0
-  unfold agree(jobs, slots + [none], starts + [start])
 }
 
 proof fn giving_up_empties_slots(
@@ -109,19 +66,7 @@ proof fn giving_up_empties_slots(
   claim agree(kept, plan.after_giving_up(min_steps).slots, starts)
 
   slots = plan.after_giving_up(min_steps).slots
-  unfold agree(jobs, plan.slots, starts)
   prove every job in kept { jobs.has(job) and job.steps() < min_steps }
-  prove every id in 0..slots.size {
-    kept.count(job => job.id == id) == Int(slots[id] is not none)
-  } by {
-    prove kept.count(job => job.id == id)
-      == jobs.count(job => job.id == id and job.steps() < min_steps)
-    if slots[id] is none {
-      count_range(jobs, job => job.id == id and job.steps() < min_steps)
-    } else {
-      count_same(jobs, job => job.id == id and job.steps() < min_steps, job => job.id == id)
-    }
-  }
 
   unfold agree(kept, slots, starts)
 }
@@ -211,7 +156,6 @@ proof fn spare_budget_changes_nothing(plan: Rota, starts: [Decoder], used: Int, 
 
   claim identical(plan.after(used + spare), plan.after(used))
 
-  no_jobs_means_no_slots(plan.after(used).slots, starts)
   rota.an_idle_rota_stays_as_it_is(plan.after(used), spare)
   rota.budgets_add_up(plan, used, spare)
 }
@@ -230,10 +174,6 @@ proof fn adding_fills_a_new_slot(
   spec later_starts = starts + [job.decoder]
 
   claim agree(later_jobs, later.slots, later_starts)
-
-  a_new_slot_is_empty(jobs, plan.slots, starts, job.decoder)
-  pushing_fills_a_slot(job, jobs, later_jobs, plan.slots + [none], later_starts)
-  prove identical(later.slots, (plan.slots + [none]).with_item_at(job.id, job.slot(later_starts)))
 }
 
 spec fn job_progress(jobs: [Job], min_steps: Int) -> [Progress] {
@@ -256,21 +196,9 @@ proof fn jobs_list_the_slots(jobs: [Job], plan: Rota, starts: [Decoder], min_ste
     listed.count(frame => frame.id == id) <= jobs.count(job => job.id == id)
   }
 
-  prove every frame in listed {
-    plan.steps_of(frame.id) == frame.steps and frame.steps >= min_steps
-  }
-
-  prove every frame in listed { plan.waiting(min_steps).has(frame) } by {
-    rota.is_listed(plan, frame, min_steps)
-  }
-
   prove every frame in plan.waiting(min_steps) { listed.has(frame) } by {
     rota.is_listed(plan, frame, min_steps)
     count_range(jobs, job => job.id == frame.id)
-    if jobs.first_where(job => job.id == frame.id) is some(job) {
-      prove job.steps() == frame.steps
-      prove jobs.filter(other => other.steps() >= min_steps).has(job)
-    }
   }
 }
 
@@ -295,7 +223,6 @@ proof fn sorted_reports_list_the_slots(
     times_reported(unsorted, id) == progress(unsorted).count(frame => frame.id == id)
   }
 
-  prove every id: Int { times_reported(reports, id) <= 1 }
   ids_rise(reports)
   rota.the_waiting_are_in_order(plan, min_steps)
   same_members_sorted(listed, plan.waiting(min_steps), (a, b) => a.id < b.id)
@@ -307,8 +234,6 @@ proof fn ids_rise(reports: [Report]) {
 
   claim every i in 1..reports.size { reports[i - 1].id < reports[i].id } by {
     prove times_reported(reports, reports[i].id) <= 1
-    prove times_reported(reports[..i + 1], reports[i].id) <= 1
-    prove times_reported(reports[..i], reports[i].id) == 0
   }
 }
 
@@ -319,15 +244,6 @@ proof fn slots_are_valid(jobs: [Job], plan: Rota, starts: [Decoder]) {
   }
 
   claim plan.is_valid()
-
-  unfold agree(jobs, plan.slots, starts)
-  prove every id in 0..plan.slots.size {
-    if plan.slots[id] is some(slot) {
-      0 <= slot.steps < slot.turn_end <= slot.steps + slot.turn_size
-    }
-  } by {
-    count_range(jobs, job => job.id == id)
-  }
 }
 
 internal proof fn a_batch_is_fair(
@@ -350,29 +266,5 @@ internal proof fn a_batch_is_fair(
   }
 
   rota.is_fair(plan, budget)
-  prove every at in 0..dropped.size {
-    later.steps_of(dropped[at].id) == dropped[at].effort.steps
-  } by {
-    rota.is_listed(later, progress(dropped)[at], 0)
-  }
-
-  prove every at in 0..finished.size { finished[at].effort.steps == later.finished[at].steps }
-  prove every left in dropped {
-    left.id < turn_sizes.size
-      and later.slots[left.id] is some(slot)
-      and slot.steps == left.effort.steps
-      and slot.turn_size == turn_sizes[left.id]
-  }
-
-  prove every left in dropped {
-    every report in finished {
-      report.effort.steps <= left.effort.steps + turn_sizes[left.id]
-    }
-  }
-
-  prove every left in dropped {
-    every report in dropped {
-      report.effort.steps <= left.effort.steps + turn_sizes[left.id]
-    }
-  }
+  prove every at in 0..dropped.size { later.steps_of(dropped[at].id) == dropped[at].effort.steps }
 }
