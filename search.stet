@@ -201,10 +201,10 @@ internal spec fn Search.has_finished_after(self, steps: Int) -> Bool {
   @after(steps) is some(later) and later.is_finished()
 }
 
-fn Search.stepped(self) -> Search? {
-  proved require @can_step()
+spec fn Search.stepped(self) -> Search? {
+  require @can_step()
 
-  var next = copy self
+  var next = self
   next.step()
   next
 }

@@ -18,11 +18,14 @@ must not panic
 must terminate
 
 import radio/fano
+import random
 
 fn main() {
   code = fano.layland_lushbaugh
-  metric = fano.Metric.new(fano.Channel.at_db(2.0))
-  soft = List.filled(142, i8(0))
+  channel = fano.Channel.at_db(2.0)
+  metric = fano.Metric.new(channel)
+  var rng = random.new(1)
+  soft = channel.transmit(fano.encode(code, "hi"), edit rng)
   _ = fano.decode_all(code, metric, [soft], 1000)
 
   var decoder = fano.Decoder.new(code, metric, soft)
