@@ -52,7 +52,7 @@ pub fn a_true_report_matches_a_lone_decoder(report: Report, start: Decoder, limi
 }
 
 // However a budget is split among calls of `run`, the reports and their order are the same as if it
-// had been given at once. So is all that's left: the last two lines cover whatever is called next.
+// had been given at once. So is what's left waiting, and the plan that later calls will follow.
 pub fn splitting_a_budget_makes_no_difference(
   queue: Scheduler,
   budgets: [Size],

@@ -2,7 +2,7 @@
 // short, and chooses a frame afresh for every step. It's only for proofs, and scheduler.stet is
 // proved to follow it, so keep the two independent.
 
-import ./search { Search, stays_finished }
+import ./search { Search }
 
 // A waiting frame, which began as `start`. Its turn ends when it has had `turn_end` steps.
 internal spec data Slot { start: Search, turn_size: Int, turn_end: Int, steps: Int }
@@ -88,6 +88,8 @@ spec fn Rota.none_is_past(self, earlier: Rota, limit: fn(Slot) -> Int) -> Bool {
     }
   }
 }
+
+// The rest is for the proofs, and isn't part of what a Scheduler promises.
 
 // Whether each waiting frame is somewhere within a turn.
 internal spec fn Rota.is_valid(self) -> Bool {

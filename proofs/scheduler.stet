@@ -71,6 +71,7 @@ proof fn giving_up_empties_slots(
   unfold agree(kept, slots, starts)
 }
 
+// Whether this is `before` after some or all of its turn. Only a whole turn starts a new one.
 spec fn Job.has_had_a_turn_since(self, before: Job) -> Bool {
   @id == before.id
     and @turn_size == before.turn_size
@@ -246,6 +247,7 @@ proof fn slots_are_valid(jobs: [Job], plan: Rota, starts: [Decoder]) {
   claim plan.is_valid()
 }
 
+// The rota's fairness, in terms of the reports that `decode_all` gets from `run` and `give_up`.
 internal proof fn a_batch_is_fair(
   plan: Rota,
   turn_sizes: [Int],
