@@ -5,12 +5,13 @@
 - **What is a unit of work?** We count one step for each move of the search: forward a bit, back a bit, or lowering the threshold. Setting a frame up and testing its checksum take time in proportion to its length, and aren't charged to the budget.
 
 ## Rules that must always hold
-1. Pausing a frame and resuming it gives me the same result and step count as running it straight through.
+1. Pausing a frame and resuming it gives me the same result and step count as running it straight through, whether I pause it or a Scheduler does.
 2. My frames together never take more steps than the budget that I gave.
 3. I'm only given telemetry whose checksum is valid.
 4. A frame that isn't finished is reported as unfinished. No frame is lost, or reported twice.
 5. A stubborn frame doesn't hold up the easy ones.
-6. A frame's memory depends on its length, and not on how long it's searched.
+6. A frame's memory depends on its length, and not on how long it's searched or how long it waits.
+7. No input makes a call panic or hang, and so lose my waiting frames.
 
 ## Other rules
 - A search that reaches the end with a bad checksum is over. It doesn't try other paths, since each try would be another chance for noise to pass the checksum.

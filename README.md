@@ -35,7 +35,7 @@ demo/main.stet decodes a whole pass with two budgets. Build it with `stet build 
 | `Channel.at_db(eb_n0)`, `Channel.new(amplitude, noise)` | Describes the link. Its `transmit(bits, edit rng)` simulates it. |
 | `Metric.new(channel, spacing = 4)` | Says how far to trust a soft bit, and by how many bits of evidence the threshold moves. |
 | `decode_all(code, metric, frames, budget)` | Decodes a batch, and gives one `Report` for each frame. |
-| `Scheduler.new(steps_per_bit = 4)` | For frames that keep arriving. `add(code, metric, soft)` queues one, and `run(budget)` returns those that finish. The rest stay paused, where `unfinished()` lists them and `give_up(min_steps = 0)` drops them. `spent` is the total of steps. |
+| `Scheduler.new(steps_per_bit = 4)` | For frames that keep arriving. `add(code, metric, soft)` queues one, and `run(budget)` returns those that finish. The rest stay paused, where `unfinished()` lists them and `give_up(min_steps = 0)` drops them. `spent` is the total of steps, and `next_id` is how many frames were added. |
 | `Decoder.new(code, metric, soft)` | One frame by itself, with `run(limit)`, `outcome()` and `effort()`. |
 
 - **A frame** is the telemetry, its big-endian CRC-32, and a tail of zeros that's one shorter than the constraint length. Bytes go highest bit first. Finding where a frame starts is up to the caller.
@@ -51,22 +51,37 @@ bench/main.stet gave these for 1,000 frames of 64 bytes at each strength, with u
 | Recovered | 34.6% | 77.4% | 95.0% | 99.8% | 100% | 100% |
 | Mean steps | 734,705 | 326,123 | 89,556 | 14,544 | 1,469 | 626 |
 
-A step took about 9 ns on one core of a Xeon. A waiting frame holds 12 bytes for each soft bit, so a frame with a megabyte of telemetry holds about 200 MB.
+A step took about 9 ns on one core of a Xeon. A waiting frame holds 12 bytes for each soft bit, so a frame with a megabyte of telemetry holds about 200 MB. Its place in the queue takes up to 160 bytes more, and the queue may keep spare places.
 
 ## What's proved
-These cover every call that returns.
-- However a Decoder's steps are divided up by pauses, it ends in exactly the state that it would have reached straight through, so its outcome and effort are the same (proved.stet).
+**Every call returns.** Nothing in the package panics or loops forever, on any arguments that fit their types. That stops at running out of memory, and at two limits on counting, which are checked on every call (see below).
+
+**Pauses**
+- However a Decoder's steps are divided up by pauses, it ends in exactly the state that it would have reached straight through, so its outcome and effort are the same.
+- Each report from `decode_all` or a Scheduler has just the outcome and effort that its own frame reaches in a Decoder by itself, in as many steps and without a pause.
+- However a Scheduler's budget is split among calls of `run`, it gives the same reports in the same order, spends the same, and leaves the same frames waiting. That's for calls with no `add` or `give_up` between them.
+
+**The budget**
 - `Decoder.run`, `Scheduler.run` and `decode_all` never take more steps than they're given, and only take fewer if every frame has finished. The steps in the reports and in the waiting frames add up to what was spent.
-- `decode_all` reports each frame's id exactly once. In a Scheduler, each id stays waiting until `run` or `give_up` reports it. `run` never reports a frame as unfinished, and `unfinished` and `give_up` always do.
-- A Decoder's outcome is `unfinished` exactly when its search hasn't reached the end.
-- Soft bits are refused exactly when their number isn't the `frame_size` of any telemetry.
-- Running a Decoder allocates no memory.
+- A Scheduler gives out turns as "A turn" above says. rota.stet has that rule, a step at a time.
+- A stubborn frame doesn't hold up the others. If `run` or `decode_all` leaves a frame unfinished, no frame that took a step in that call is ahead of it by more than one of the unfinished frame's turns.
+
+**Reports**
+- `decode_all` reports each frame's id exactly once. In a Scheduler, each id stays waiting until `run` or `give_up` reports it. `run` never reports a frame as unfinished, and `unfinished` and `give_up` always do. Those two list just the frames that they should, in order of their ids.
+- An outcome is `unfinished` exactly when its frame's search hasn't reached the end. Otherwise the telemetry is released exactly when the message that the search found ends in its CRC-32. That holds for a Decoder, a Scheduler and `decode_all`.
+- Soft bits are refused exactly when their number isn't the `frame_size` of any telemetry, and a refused frame leaves a Scheduler as it was.
+
+**Memory**
+- Running a Decoder allocates no memory, and nor does a frame's turn in a Scheduler. The queue's work between turns is only tested.
+
+proved.stet has the claims that compare several calls.
 
 ## What's checked on every call
-A finished frame's CRC-32 is tested, and it's proved that a Decoder releases the telemetry exactly when that matches. A wrong path can still match by chance, about once in 2^32, and a CRC is no defense against forgery.
+- A finished frame's CRC-32. A wrong path can still match by chance, about once in 2^32, and a CRC is no defense against forgery.
+- That the counts have room. `run` requires that a Decoder's steps, or a Scheduler's `spent`, plus the new budget come to at most `max_steps`, which is 2^61. `add` requires that `next_id` is below 2^56. Otherwise the call panics before it changes anything. Either would take centuries of work to reach, and `decode_all` never does. If your program has a `must` line about panics, it has to prove these, so test them before a call in a loop.
 
 ## What's only tested
-- That the search is Fano's algorithm, by comparing its path and its counts with a textbook version's, and that it recovers faint frames.
-- That easy frames go first, by comparing the Scheduler with a plain one. Also that each report has its own frame's outcome, and that it makes no difference how a Scheduler's budget is split up.
-- The encoder, the metric and the simulated channel.
-- That nothing panics. A few indexes and sums keep their run-time checks.
+- That the search is Fano's algorithm, by comparing its path and its counts with a textbook version's, and that it recovers faint frames. No proof says that released telemetry is what was sent.
+- That a frame takes 12 bytes for each soft bit, that it doesn't grow while it waits in a Scheduler, and that its decoder is freed once it has left. memory.tests counts the bytes that are allocated.
+- The order of `decode_all`'s reports.
+- The encoder, the metric and the simulated channel. The metric clamps its scores to their range, and it's only tested that this never changes one.
