@@ -148,7 +148,6 @@ proof fn a_pass_follows_the_rota(
   emptied = plan.slots.with_item_at(turned.id, none)
   if not has_left {
     pushing_fills_a_slot(turned, others, later_jobs, emptied, starts)
-    prove identical(later.slots, emptied.with_item_at(turned.id, turned.slot(starts)))
   }
 }
 
