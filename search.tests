@@ -1,4 +1,3 @@
-import arrays
 import random
 import ./channel { Channel }
 import ./code { layland_lushbaugh }
@@ -10,7 +9,8 @@ fn Search.path(self) -> List<Bool> { @nodes[..@depth].map(node => node.history &
 fn expect_textbook_moves(generators: [u64; 2], metric: Metric, soft: [i8], limit: Size) {
   code = Code.of(generators[0], generators[1]) else panic("a generator is odd")
   gains = List.filled_by(soft.size / 2, i => {
-    arrays.map(metric.gains(soft[2 * i], soft[2 * i + 1]), gain => i16(gain))
+    gain = metric.gains(soft[2 * i], soft[2 * i + 1])
+    [i16(gain[0]), i16(gain[1]), i16(gain[2]), i16(gain[3])]
   })
 
   tree = textbook.Tree { generators, gains, tail: code.constraint_length() - 1 }
