@@ -64,6 +64,17 @@ test "nearly all frames are recovered at 2.5 dB, and none wrongly" {
   expect released >= 95
 }
 
+// The first channel is at 12 dB, and the second at 4 dB. Nearly all their soft bits are 127
+// or -127.
+test "a frame is recovered when it's so loud that it saturates" {
+  channel = each(Channel.new(10_000.0, 2500.0), Channel.new(1000.0, 630.0))
+  var rng = random.new(1)
+  soft = channel.transmit(frame.encode(layland_lushbaugh, "battery 7.4 V, panel -12 C"), edit rng)
+  var decoder = Decoder.new(layland_lushbaugh, Metric.new(channel), soft)
+  decoder.run(100_000)
+  expect decoder.outcome() == :released(copy "battery 7.4 V, panel -12 C".bytes)
+}
+
 test "a crash of static and a fade are corrected" {
   var rng = random.new(3)
   channel = Channel.at_db(8.0)
