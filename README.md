@@ -49,7 +49,7 @@ bench/main.stet gave these for 1,000 frames of 64 bytes at each strength, with u
 | Eb/N0 | 0.5 dB | 1 dB | 1.5 dB | 2 dB | 3 dB | 6 dB |
 |-|-:|-:|-:|-:|-:|-:|
 | Recovered | 34.6% | 77.4% | 95.0% | 99.8% | 100% | 100% |
-| Mean steps | 734,705 | 326,123 | 89,556 | 14,544 | 1,469 | 626 |
+| Mean steps | 734,704 | 326,123 | 89,556 | 14,544 | 1,469 | 626 |
 
 A step took about 9 ns on one core of a Xeon. A waiting frame holds 12 bytes for each soft bit, so a frame with a megabyte of telemetry holds about 200 MB. Its place in the queue takes up to 160 bytes more, and the queue may keep spare places.
 

@@ -8,6 +8,9 @@ import random
 // This leaves room for noise three times as strong as the signal before a soft bit saturates.
 const simulated_amplitude = 32.0
 
+// A receiver saturates here, so a soft bit of this size stands for any louder level too.
+const full_scale = 127
+
 // `amplitude` is the size that a soft bit would have without noise, and `noise` is the standard
 // deviation of the noise, in the same units.
 pub type Channel { pub readonly amplitude: F64, pub readonly noise: F64 }
@@ -38,8 +41,25 @@ pub fn Channel.at_db(eb_n0: F64) -> Channel fails BadChannel {
 pub fn Channel.transmit(self, bits: [Bool], edit rng: random.Rng) -> List<i8> {
   bits.map(bit => {
     level = (if bit { @amplitude } else { -@amplitude }) + @noise * rng.normal()
-
-    // A real receiver saturates too.
-    i8(level.round().to_int_clamped(-127, 127))
+    i8(level.round().to_int_clamped(-full_scale, full_scale))
   })
+}
+
+// What a soft bit says for a 1, as the natural log of the odds. Extreme levels can give an
+// infinity, but never a NaN.
+internal fn Channel.log_odds(self, soft: Int) -> F64 {
+  // In this order, the result only overflows if the odds really are overwhelming.
+  at_level = 2.0 * F64(soft) / @noise * @amplitude / @noise
+  if -full_scale < soft < full_scale { return at_level }
+
+  // A saturated bit says at least as much as its own level would. That's all there is to go on if
+  // saturating is so unlikely that its chances underflow.
+  if_right = @chance_of_saturating(@amplitude)
+  if_wrong = max(@chance_of_saturating(-@amplitude), F64.smallest_normal())
+  max((if_right / if_wrong).ln(), at_level.abs()).copysign(at_level)
+}
+
+// The chance that noise on top of this signal makes a level that rounds to `full_scale` or more.
+fn Channel.chance_of_saturating(self, signal: F64) -> F64 {
+  ((F64(full_scale) - 0.5 - signal) / @noise / (2.0).sqrt()).erfc() / 2.0
 }

@@ -44,8 +44,7 @@ fn score_for_one(channel: Channel, soft: Int) -> Score {
 }
 
 fn unclamped_score(channel: Channel, soft: Int) -> F64 {
-  // In this order, extreme levels can give an infinity but never a NaN.
-  log_odds = 2.0 * F64(soft) * channel.amplitude / channel.noise / channel.noise
+  log_odds = channel.log_odds(soft)
   chance = glitch_chance + (1.0 - 2.0 * glitch_chance) / (1.0 + (-log_odds).exp())
   bits = (2.0 * chance).log2() - bias
   (bits * F64(units_per_bit)).round()

@@ -16,9 +16,9 @@ test "the strong frames come first, and the lost ones are given up" {
        1.5 dB     3,317 steps    1,447 back  frame 02 battery 7426 mV panel -6 C
        1.0 dB    40,334 steps   19,685 back  frame 09 battery 7517 mV panel 15 C
     Given up after 1,020,000 steps in all:
-      -3.0 dB   324,324 steps  161,527 back  (unfinished)
+      -3.0 dB   324,324 steps  161,517 back  (unfinished)
        1.0 dB   323,877 steps  159,261 back  (unfinished)
-      -3.0 dB   323,792 steps  161,212 back  (unfinished)
+      -3.0 dB   323,792 steps  161,210 back  (unfinished)
 
     """
 }
