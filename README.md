@@ -34,14 +34,16 @@ demo/main.stet decodes a whole pass with two budgets. Build it with `stet build 
 | `encode(code, telemetry)`, `frame_size(code, bytes)` | The bits that a beacon sends, and how many there are. |
 | `Channel.at_db(eb_n0)`, `Channel.new(amplitude, noise)` | Describes the link. Its `transmit(bits, edit rng)` simulates it. |
 | `Metric.new(channel, spacing = 4)` | Says how far to trust a soft bit, and by how many bits of evidence the threshold moves. |
-| `decode_all(code, metric, frames, budget)` | Decodes a batch, and gives one `Report` for each frame. |
+| `decode_all(code, metric, frames, budget)` | Decodes a batch, and gives one `Report` for each frame. If any frame has an impossible size, the whole call fails. |
 | `Scheduler.new(steps_per_bit = 4)` | For frames that keep arriving. `add(code, metric, soft)` queues one, and `run(budget)` returns those that finish. The rest stay paused, where `unfinished()` lists them and `give_up(min_steps = 0)` drops them. `spent` is the total of steps, and `next_id` is how many frames were added. |
 | `Decoder.new(code, metric, soft)` | One frame by itself, with `run(limit)`, `outcome()` and `effort()`. |
 
 - **A frame** is the telemetry, its big-endian CRC-32, and a tail of zeros that's one shorter than the constraint length. Bytes go highest bit first. Finding where a frame starts is up to the caller.
-- **A soft bit** is an i8: positive for a 1, negative for a 0, and larger the surer it is. Use 0 for one that was lost.
+- **A soft bit** is an i8: positive for a 1, negative for a 0, and larger the surer it is. Use 0 for one that was lost. 127, -127 and -128 mean that the receiver saturated, and stand for any louder level too.
+- **A metric** has to be built for about the channel that its frames were heard on. With `Channel.at_db(-6.0)`'s, or with soft bits an eighth of the amplitude that it expects, even a frame with no errors may never finish.
 - **A step** is one move: forward a bit, back a bit, or lowering the threshold. A clean frame takes one for each bit.
-- **A turn** is `steps_per_bit` steps for each bit of the frame. The next one goes to the frame that will have had the fewest steps by the end of it, and a tie goes to the frame that was added first.
+- **A budget**, or a Decoder's limit, is a `Size`, from 0 to 2^56. For no limit, pass `Size.largest()`. A number outside that range, such as `max_steps`, either won't compile or panics.
+- **A turn** is `steps_per_bit` steps for each bit of the frame. The next one goes to the frame that will have had the fewest steps by the end of it, and a tie goes to the frame that was added first. So short frames go ahead of long ones.
 
 ## What to expect
 bench/main.stet gave these for 1,000 frames of 64 bytes at each strength, with up to a million steps each. None was released wrongly.
@@ -64,7 +66,7 @@ A step took about 9 ns on one core of a Xeon. A waiting frame holds 12 bytes for
 **The budget**
 - `Decoder.run`, `Scheduler.run` and `decode_all` never take more steps than they're given, and only take fewer if every frame has finished. The steps in the reports and in the waiting frames add up to what was spent.
 - A Scheduler gives out turns as "A turn" above says. rota.stet has that rule, a step at a time.
-- A stubborn frame doesn't hold up the others. If `run` or `decode_all` leaves a frame unfinished, no frame that took a step in that call is ahead of it by more than one of the unfinished frame's turns.
+- If `run` or `decode_all` leaves a frame unfinished, no frame that took a step in that call is ahead of it by more than one of the unfinished frame's turns. That limits each rival, but not their total, and a long frame's turn is many turns of a short one. So **short stubborn frames can hold up a long easy one,** for as long as they keep arriving. If your frames differ much in length, give each length a Scheduler and a budget of its own.
 
 **Reports**
 - `decode_all` reports each frame's id exactly once. In a Scheduler, each id stays waiting until `run` or `give_up` reports it. `run` never reports a frame as unfinished, and `unfinished` and `give_up` always do. Those two list just the frames that they should, in order of their ids.
@@ -77,11 +79,11 @@ A step took about 9 ns on one core of a Xeon. A waiting frame holds 12 bytes for
 proved.stet has the claims that compare several calls.
 
 ## What's checked on every call
-- A finished frame's CRC-32. A wrong path can still match by chance, about once in 2^32, and a CRC is no defense against forgery.
+- A finished frame's CRC-32. A wrong path through noise can still match by chance, about once in 2^32, and a CRC is no defense against forgery. Two plain patterns always match: all zeros, as a frame with no telemetry, and all ones, as the four bytes `ff ff ff ff`. So a stuck receiver can give the first, and with some short codes the second.
 - That the counts have room. `run` requires that a Decoder's steps, or a Scheduler's `spent`, plus the new budget come to at most `max_steps`, which is 2^61. `add` requires that `next_id` is below 2^56. Otherwise the call panics before it changes anything. Either would take centuries of work to reach, and `decode_all` never does. If your program has a `must` line about panics, it has to prove these, so test them before a call in a loop.
 
 ## What's only tested
 - That the search is Fano's algorithm, by comparing its path and its counts with a textbook version's, and that it recovers faint frames. No proof says that released telemetry is what was sent.
 - That a frame takes 12 bytes for each soft bit, that it doesn't grow while it waits in a Scheduler, and that its decoder is freed once it has left. memory.tests counts the bytes that are allocated.
 - The order of `decode_all`'s reports.
-- The encoder, the metric and the simulated channel. The metric clamps its scores to their range, and it's only tested that this never changes one.
+- The encoder and the simulated channel, and that the metric fits what a channel delivers, however loud it is. The metric clamps its scores to their range, and it's only tested that this never changes one.

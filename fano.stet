@@ -67,8 +67,8 @@ pub fn decode_all(code: Code, metric: Metric, frames: [List<i8>], budget: Size) 
     result.sum(report => report.effort.steps) == budget
   }
 
-  // A stubborn frame doesn't hold up the others. If a frame is left unfinished, none has had more
-  // steps than it by over one of its turns, which is 4 steps for each bit, or 2 for each soft bit.
+  // If a frame is left unfinished, none has had more steps than it by over one of its turns, which
+  // is 4 steps for each bit, or 2 for each soft bit.
   claim if succeeds {
     every left in result {
       if left.outcome is :unfinished {

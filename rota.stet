@@ -70,8 +70,8 @@ internal spec fn Rota.given(self, id: Int, more: Int) -> Rota {
   Rota { ..self, slots: @slots.with_item_at(id, some(Slot { ..slot, steps, turn_end })), spent }
 }
 
-// Whether no waiting frame has been held up since `earlier`. That is, every frame that has taken a
-// step since then is at most one of that frame's turns ahead of it, even if it went on to finish.
+// Whether each frame that has taken a step since `earlier` is ahead of any waiting frame by at most
+// one of the waiting frame's turns, even if it went on to finish.
 internal spec fn Rota.is_fair_since(self, earlier: Rota) -> Bool {
   @none_is_past(earlier, slot => slot.steps + slot.turn_size)
 }

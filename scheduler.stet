@@ -121,7 +121,7 @@ pub fn Scheduler.run(edit self, budget: Size) -> List<Report> {
   claim identical(@plan, (old @plan).after(budget))
   claim @plan.finished == old @plan.finished + progress(result)
 
-  // A stubborn frame doesn't hold up the others.
+  // No frame is run more than one of a waiting frame's turns ahead of it.
   claim @plan.is_fair_since(old @plan)
 
   proof slots_are_valid(@waiting.items(), @plan, @starts)
