@@ -1,4 +1,11 @@
 import random
+import ./samples { Sample, dump, noiseless, silent, usual_metric }
+
+// Gives each report's id, outcome and steps.
+fn decode_samples(frames: [Sample], budget: Size) -> List<(Size, Outcome, Int)> {
+  reports = decode_all(layland_lushbaugh, usual_metric(), frames.map(sample => sample.soft), budget)
+  reports.map(report => (report.id, report.outcome, report.effort.steps))
+}
 
 test "a pass of easy, faint and hopeless frames" {
   var rng = random.new(1)
@@ -13,6 +20,20 @@ test "a pass of easy, faint and hopeless frames" {
   // The faint frame was overtaken because it needed more than its first turn.
   expect reports[1].effort.steps > 4 * 103
   expect reports.sum(report => report.effort.steps) == 20_000
+}
+
+// A turn is 508 steps for 8 bytes, and 32,252 for 1,000.
+test "short stubborn frames have just one turn each before a long easy one" {
+  frames = [noiseless(dump(1000))] + List.filled(10, silent(8))
+  stubborn = List.filled_by(10, i => (Size(i + 1), Outcome.unfinished, 508))
+  expect decode_samples(frames, 13_143) == [(0, :released(dump(1000)), 8063)] + stubborn
+  expect decode_samples(frames, 13_142) == [(0, :unfinished, 8062)] + stubborn
+  expect decode_samples(frames, 320_000)[0] == (0, :released(dump(1000)), 8063)
+}
+
+test "a long stubborn frame has its whole first turn before a short one has a second" {
+  expect decode_samples([silent(1000), silent(8), noiseless(dump(8))], 40_000)
+    == [(2, :released(dump(8)), 127), (0, :unfinished, 32_252), (1, :unfinished, 7621)]
 }
 
 test "no frames, or no budget" {

@@ -29,6 +29,23 @@ pub fn corrupt() -> Sample {
   transmit(layland_lushbaugh.convolve("telemetry????"), 30.0, 0)
 }
 
+// A frame with no noise at all, on a channel that expects some.
+pub fn noiseless(telemetry: [u8]) -> Sample {
+  bits = frame.encode(layland_lushbaugh, telemetry)
+  Sample { metric: usual_metric(), soft: bits.map(bit => if bit { i8(32) } else { i8(-32) }) }
+}
+
+// A frame of which nothing was heard.
+pub fn silent(telemetry_size: Size) -> Sample {
+  size = frame.frame_size(layland_lushbaugh, telemetry_size)
+  Sample { metric: usual_metric(), soft: List.filled(size, i8(0)) }
+}
+
+pub fn usual_metric() -> Metric { Metric.new(Channel.at_db(2.5)) }
+
+// Some telemetry of this size.
+pub fn dump(size: Size) -> List<u8> { List.filled_by(size, i => u8.wrap(i)) }
+
 fn transmit(bits: [Bool], db: F64, seed: Int) -> Sample {
   var rng = random.new(seed)
   channel = Channel.at_db(db)

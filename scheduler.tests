@@ -1,5 +1,5 @@
 import ./code { layland_lushbaugh }
-import ./samples { Sample, clean, corrupt, heard, hopeless }
+import ./samples { Sample, clean, corrupt, dump, heard, hopeless, noiseless, silent }
 
 fn Scheduler.add_sample(edit self, sample: Sample) -> Size {
   @add(layland_lushbaugh, sample.metric, sample.soft)
@@ -35,6 +35,30 @@ test "a late frame goes ahead of those that have had turns" {
   expect scheduler.run(10_000) == []
   expect scheduler.add_sample(clean("hi")) == 2
   expect ids(scheduler.run(79)) == [2]
+}
+
+test "a long easy frame finishes while short stubborn ones keep arriving" {
+  var scheduler = scheduler_of([noiseless(dump(1000))])
+  for _ in 0..5 {
+    _ = scheduler.add_sample(silent(8))
+    expect scheduler.run(2000) == []
+  }
+
+  _ = scheduler.add_sample(silent(8))
+  expect scheduler.run(2000)
+    == [Report { id: 0, outcome: :released(dump(1000)), effort: Effort { steps: 8063 } }]
+  expect ids(scheduler.unfinished()) == [1, 2, 3, 4, 5, 6]
+  expect steps(scheduler.unfinished()) == [1016, 889, 508, 508, 508, 508]
+}
+
+// A frame of eight bytes has turns of 508 steps, so 10,000 is partway through its twentieth.
+test "a first turn interrupts a later one" {
+  var scheduler = scheduler_of([silent(8)])
+  expect scheduler.run(10_000) == []
+  _ = scheduler.add_sample(noiseless(dump(1000)))
+  expect scheduler.run(8063)
+    == [Report { id: 1, outcome: :released(dump(1000)), effort: Effort { steps: 8063 } }]
+  expect steps(scheduler.unfinished()) == [10_000]
 }
 
 test "a tight budget finishes some frames, and doesn't just start them all" {
