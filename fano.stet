@@ -67,8 +67,17 @@ pub fn decode_all(code: Code, metric: Metric, frames: [List<i8>], budget: Size) 
     result.sum(report => report.effort.steps) == budget
   }
 
-  // If a frame is left unfinished, none has had more steps than it by over one of its turns, which
-  // is 4 steps for each bit, or 2 for each soft bit.
+  // If a frame is left in its first turn, none has gone beyond its own first turn. A turn is 4
+  // steps for each bit, or 2 for each soft bit.
+  claim if succeeds {
+    every left in result {
+      if left.outcome is :unfinished and left.effort.steps < 2 * frames[left.id].size {
+        every report in result { report.effort.steps <= 2 * frames[report.id].size }
+      }
+    }
+  }
+
+  // If a frame is left unfinished, none has had more steps than it by over one of its turns.
   claim if succeeds {
     every left in result {
       if left.outcome is :unfinished {

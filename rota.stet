@@ -7,6 +7,8 @@ import ./search { Search }
 // A waiting frame, which began as `start`. Its turn ends when it has had `turn_end` steps.
 internal spec data Slot { start: Search, turn_size: Int, turn_end: Int, steps: Int }
 
+spec fn Slot.is_in_first_turn(self) -> Bool { @steps < @turn_size }
+
 // A frame, and the steps that it has had.
 internal spec data Progress { id: Int, steps: Int }
 
@@ -70,23 +72,41 @@ internal spec fn Rota.given(self, id: Int, more: Int) -> Rota {
   Rota { ..self, slots: @slots.with_item_at(id, some(Slot { ..slot, steps, turn_end })), spent }
 }
 
-// Whether each frame that has taken a step since `earlier` is ahead of any waiting frame by at most
-// one of the waiting frame's turns, even if it went on to finish.
-internal spec fn Rota.is_fair_since(self, earlier: Rota) -> Bool {
-  @none_is_past(earlier, slot => slot.steps + slot.turn_size)
+// Whether no frame has taken a step beyond its first turn since `earlier`, if any is still waiting
+// in its first turn.
+internal spec fn Rota.puts_first_turns_first_since(self, earlier: Rota) -> Bool {
+  @every_rival_since(earlier, (waiting, steps, turn_size) => {
+    not waiting.is_in_first_turn() or steps <= turn_size
+  })
 }
 
-spec fn Rota.none_is_past(self, earlier: Rota, limit: fn(Slot) -> Int) -> Bool {
+// Whether each frame that has taken a step since `earlier` is ahead of any waiting frame by at most
+// one of the waiting frame's turns.
+internal spec fn Rota.is_fair_since(self, earlier: Rota) -> Bool {
+  @every_rival_since(earlier, (waiting, steps, _) => steps <= waiting.steps + waiting.turn_size)
+}
+
+// Whether this holds between each waiting frame and each rival, which is a frame that has taken a
+// step since `earlier`, even if it went on to finish. It's given the rival's steps and size of
+// turn.
+spec fn Rota.every_rival_since(self, earlier: Rota, holds: fn(Slot, Int, Int) -> Bool) -> Bool {
   every id in 0..@slots.size {
     if @slots[id] is some(slot) {
-      (every at in earlier.finished.size..@finished.size { @finished[at].steps <= limit(slot) })
+      (every at in earlier.finished.size..@finished.size {
+        holds(slot, @finished[at].steps, earlier.turn_size_of(@finished[at].id))
+      })
         and every other in 0..@slots.size {
           if @steps_of(other) is some(steps) {
-            steps == earlier.steps_of(other) or steps <= limit(slot)
+            steps == earlier.steps_of(other) or holds(slot, steps, earlier.turn_size_of(other))
           }
         }
     }
   }
+}
+
+// The size of a frame's turn, or 0 if it isn't waiting.
+internal spec fn Rota.turn_size_of(self, id: Int) -> Int {
+  if 0 <= id < @slots.size and @slots[id] is some(slot) { slot.turn_size } else { 0 }
 }
 
 // The rest is for the proofs, and isn't part of what a Scheduler promises.
@@ -98,6 +118,11 @@ internal spec fn Rota.is_valid(self) -> Bool {
       0 <= slot.steps < slot.turn_end <= slot.steps + slot.turn_size
     }
   }
+}
+
+// Whether no rival has gone past the end of a waiting frame's turn.
+spec fn Rota.is_in_order_since(self, earlier: Rota) -> Bool {
+  @every_rival_since(earlier, (waiting, steps, _) => steps <= waiting.turn_end)
 }
 
 // Whether frames with these sizes of turn have been added, and nothing else has happened.
@@ -173,7 +198,7 @@ internal proof fn is_fair(rota: Rota, budget: Int) {
   spec later = rota.after(budget)
 
   claim later.is_fair_since(rota)
-  claim later.is_valid() and later.none_is_past(rota, slot => slot.turn_end)
+  claim later.is_valid() and later.is_in_order_since(rota)
   claim later.slots.size == rota.slots.size
   claim every id in 0..later.slots.size {
     if later.slots[id] is some(slot) {
@@ -191,8 +216,8 @@ internal proof fn is_fair(rota: Rota, budget: Int) {
 }
 
 proof fn a_step_is_fair(earlier: Rota, rota: Rota, id: Int) {
-  require rota.is_valid(), rota.is_next(id), rota.none_is_past(earlier, slot => slot.turn_end)
+  require rota.is_valid(), rota.is_next(id), rota.is_in_order_since(earlier)
 
   claim rota.given(id, 1).is_valid()
-  claim rota.given(id, 1).none_is_past(earlier, slot => slot.turn_end)
+  claim rota.given(id, 1).is_in_order_since(earlier)
 }

@@ -121,6 +121,9 @@ pub fn Scheduler.run(edit self, budget: Size) -> List<Report> {
   claim identical(@plan, (old @plan).after(budget))
   claim @plan.finished == old @plan.finished + progress(result)
 
+  // No frame takes a step beyond its first turn while another is waiting in its first turn.
+  claim @plan.puts_first_turns_first_since(old @plan)
+
   // No frame is run more than one of a waiting frame's turns ahead of it.
   claim @plan.is_fair_since(old @plan)
 

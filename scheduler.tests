@@ -165,3 +165,25 @@ test "it agrees with a plain scheduler" (actions: Actions, is_patient: Bool) {
     expect scheduler.spent == model.spent
   }
 }
+
+// Each arrival is a frame's length, whether it's easy, and the steps to run before the next one.
+type Arrivals = List<(u8, Bool, u8)> where it.size <= 8
+
+// This watches who gets each step, and has no view on whose turn it should be.
+test "no frame goes beyond its first turn while another waits in its own" (arrivals: Arrivals) {
+  var scheduler = Scheduler.new(1), turns = List<Int>()
+  for (length, is_easy, pause) in arrivals {
+    size = 1 + Int(length) % 40
+    sample = if is_easy { noiseless(dump(size)) } else { silent(size) }
+    _ = scheduler.add_sample(sample)
+    turns.push(sample.soft.size / 2)
+    for _ in 0..2 * Int(pause) {
+      before = scheduler.unfinished()
+      after = scheduler.run(1) + scheduler.unfinished()
+      if before.any(report => report.effort.steps < turns[report.id]) {
+        [moved] = after.filter(report => not before.has(report)) else panic("one frame has moved")
+        expect moved.effort.steps <= turns[moved.id]
+      }
+    }
+  }
+}
