@@ -43,7 +43,8 @@ demo/main.stet decodes a whole pass with two budgets. Build it with `stet build 
 - **A metric** has to be built for about the channel that its frames were heard on. With `Channel.at_db(-6.0)`'s, or with soft bits an eighth of the amplitude that it expects, even a frame with no errors may never finish.
 - **A step** is one move: forward a bit, back a bit, or lowering the threshold. A clean frame takes one for each bit.
 - **A budget**, or a Decoder's limit, is a `Size`, from 0 to 2^56. For no limit, pass `Size.largest()`. A number outside that range, such as `max_steps`, either won't compile or panics.
-- **A turn** is `steps_per_bit` steps for each bit of the frame. The next one goes to the frame that will have had the fewest steps by the end of it, and a tie goes to the frame that was added first. So short frames go ahead of long ones.
+- **A turn** is `steps_per_bit` steps for each bit of the frame, and a frame is in its first turn until it has had that many. While any waiting frame is in its first turn, every step goes to such a frame, even if another is partway through a later turn, which it resumes afterwards. Among frames in their first turn, or among the rest if there are none, a step goes to the one that will have had the fewest by the end of its turn, and a tie goes to the one that was added first. So short frames have their first turns before long ones.
+- **First turns need room.** A budget that's too small for the first turns of the frames that arrive can leave others waiting. A long frame of noise gets its whole first turn before a short faint frame has a second, and a long frame's first turn waits for those of shorter frames.
 
 ## What to expect
 bench/main.stet gave these for 1,000 frames of 64 bytes at each strength, with up to a million steps each. None was released wrongly.
@@ -66,7 +67,8 @@ A step took about 9 ns on one core of a Xeon. A waiting frame holds 12 bytes for
 **The budget**
 - `Decoder.run`, `Scheduler.run` and `decode_all` never take more steps than they're given, and only take fewer if every frame has finished. The steps in the reports and in the waiting frames add up to what was spent.
 - A Scheduler gives out turns as "A turn" above says. rota.stet has that rule, a step at a time.
-- If `run` or `decode_all` leaves a frame unfinished, no frame that took a step in that call is ahead of it by more than one of the unfinished frame's turns. That limits each rival, but not their total, and a long frame's turn is many turns of a short one. So **short stubborn frames can hold up a long easy one,** for as long as they keep arriving. If your frames differ much in length, give each length a Scheduler and a budget of its own.
+- No frame takes a step beyond its first turn while another is waiting in its first turn.
+- If `run` or `decode_all` leaves a frame unfinished, no frame that took a step in that call is ahead of it by more than one of the unfinished frame's turns. Only a first turn may go further, and only past a frame that has had its own. That limits each rival, but not their total, so a long frame that needs a second turn can wait for many turns of short ones.
 
 **Reports**
 - `decode_all` reports each frame's id exactly once. In a Scheduler, each id stays waiting until `run` or `give_up` reports it. `run` never reports a frame as unfinished, and `unfinished` and `give_up` always do. Those two list just the frames that they should, in order of their ids.

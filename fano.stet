@@ -78,11 +78,14 @@ pub fn decode_all(code: Code, metric: Metric, frames: [List<i8>], budget: Size) 
   }
 
   // If a frame is left unfinished, none has had more steps than it by over one of its turns.
+  // Only a first turn may go further, past a frame that has had its own.
   claim if succeeds {
     every left in result {
       if left.outcome is :unfinished {
         every report in result {
           report.effort.steps <= left.effort.steps + 2 * frames[left.id].size
+            or (report.effort.steps <= 2 * frames[report.id].size
+              and left.effort.steps >= 2 * frames[left.id].size)
         }
       }
     }

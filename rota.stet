@@ -48,11 +48,16 @@ spec fn Rota.stepped(self) -> Rota {
   @given(id, 1)
 }
 
-// A step goes to the frame whose turn ends soonest, and a tie to the one that was added first.
+// A step goes to a frame that's in its first turn, if there is one. Among those, or else among the
+// rest, it goes to the frame whose turn ends soonest, and a tie to the one that was added first.
 internal spec fn Rota.is_next(self, id: Int) -> Bool {
   0 <= id < @slots.size and @slots[id] is some(slot) and every other in 0..@slots.size {
     if @slots[other] is some(rival) {
-      slot.turn_end < rival.turn_end or (slot.turn_end == rival.turn_end and id <= other)
+      if slot.is_in_first_turn() == rival.is_in_first_turn() {
+        slot.turn_end < rival.turn_end or (slot.turn_end == rival.turn_end and id <= other)
+      } else {
+        slot.is_in_first_turn()
+      }
     }
   }
 }
@@ -81,9 +86,13 @@ internal spec fn Rota.puts_first_turns_first_since(self, earlier: Rota) -> Bool 
 }
 
 // Whether each frame that has taken a step since `earlier` is ahead of any waiting frame by at most
-// one of the waiting frame's turns.
+// one of the waiting frame's turns. Only a first turn may go further, past a frame that has had its
+// own.
 internal spec fn Rota.is_fair_since(self, earlier: Rota) -> Bool {
-  @every_rival_since(earlier, (waiting, steps, _) => steps <= waiting.steps + waiting.turn_size)
+  @every_rival_since(earlier, (waiting, steps, turn_size) => {
+    steps <= waiting.steps + waiting.turn_size
+      or (steps <= turn_size and not waiting.is_in_first_turn())
+  })
 }
 
 // Whether this holds between each waiting frame and each rival, which is a frame that has taken a
@@ -111,18 +120,27 @@ internal spec fn Rota.turn_size_of(self, id: Int) -> Int {
 
 // The rest is for the proofs, and isn't part of what a Scheduler promises.
 
-// Whether each waiting frame is somewhere within a turn.
+// Whether a frame is somewhere within a turn, and the first of those ends where it should.
+internal spec fn Slot.is_valid(self) -> Bool {
+  0 <= @steps < @turn_end <= @steps + @turn_size
+    and @is_in_first_turn() == (@turn_end == @turn_size)
+}
+
 internal spec fn Rota.is_valid(self) -> Bool {
   every id in 0..@slots.size {
-    if @slots[id] is some(slot) {
-      0 <= slot.steps < slot.turn_end <= slot.steps + slot.turn_size
-    }
+    if @slots[id] is some(slot) { slot.is_valid() }
   }
 }
 
-// Whether no rival has gone past the end of a waiting frame's turn.
+// Whether each rival's last step was in a turn that comes no later than any waiting frame's.
 spec fn Rota.is_in_order_since(self, earlier: Rota) -> Bool {
-  @every_rival_since(earlier, (waiting, steps, _) => steps <= waiting.turn_end)
+  @every_rival_since(earlier, (waiting, steps, turn_size) => {
+    if waiting.is_in_first_turn() {
+      steps <= turn_size and steps <= waiting.turn_end
+    } else {
+      steps <= turn_size or steps <= waiting.turn_end
+    }
+  })
 }
 
 // Whether frames with these sizes of turn have been added, and nothing else has happened.
@@ -161,7 +179,7 @@ proof fn a_step_goes_to_the_next(rota: Rota, id: Int) {
 // The next frame stays next until its turn ends or it finishes, so it can take those steps at once.
 internal proof fn a_turn_is_single_steps(rota: Rota, id: Int, slot: Slot, taken: Int) {
   require rota.is_next(id), identical(rota.slots[id], some(slot))
-  require slot.steps >= 0, 0 < taken <= slot.turn_end - slot.steps
+  require slot.is_valid(), 0 < taken <= slot.turn_end - slot.steps
   require not slot.start.has_finished_after(slot.steps + taken - 1)
 
   claim identical(rota.after(taken), rota.given(id, taken))
@@ -197,7 +215,7 @@ internal proof fn is_fair(rota: Rota, budget: Int) {
 
   spec later = rota.after(budget)
 
-  claim later.is_fair_since(rota)
+  claim later.puts_first_turns_first_since(rota) and later.is_fair_since(rota)
   claim later.is_valid() and later.is_in_order_since(rota)
   claim later.slots.size == rota.slots.size
   claim every id in 0..later.slots.size {
@@ -217,6 +235,7 @@ internal proof fn is_fair(rota: Rota, budget: Int) {
 
 proof fn a_step_is_fair(earlier: Rota, rota: Rota, id: Int) {
   require rota.is_valid(), rota.is_next(id), rota.is_in_order_since(earlier)
+  require rota.turn_size_of(id) == earlier.turn_size_of(id)
 
   claim rota.given(id, 1).is_valid()
   claim rota.given(id, 1).is_in_order_since(earlier)

@@ -2,8 +2,9 @@
 //
 // Nobody can tell how hard a frame is without searching it, but the longer that one has resisted,
 // the longer it's likely to go on. So frames get turns, and the next turn goes to the frame that
-// will have had the fewest steps by the end of it. A turn is in proportion to its frame's length,
-// and is enough for a clean frame to finish. With shorter turns, a tight budget could be spread so
+// will have had the fewest steps by the end of it. But first turns come before all others, or short
+// stubborn frames could starve a long easy one. A turn is in proportion to its frame's length, and
+// is enough for a clean frame to finish. With shorter turns, a tight budget could be spread so
 // thinly that nothing finished.
 
 part proofs/scheduler
@@ -26,6 +27,7 @@ pub type StepsPerBit = u16 where it >= 1
 type Job { id: Size, turn_size: Int, turn_end: Int, decoder: Decoder }
   claim 0 < @turn_size <= @turn_end
     and 0 <= @decoder.effort().steps < @turn_end <= @decoder.effort().steps + @turn_size
+  claim (@turn_end == @turn_size) == (@decoder.effort().steps < @turn_size)
 
 pub type Scheduler {
   internal readonly steps_per_bit: StepsPerBit,
@@ -124,7 +126,8 @@ pub fn Scheduler.run(edit self, budget: Size) -> List<Report> {
   // No frame takes a step beyond its first turn while another is waiting in its first turn.
   claim @plan.puts_first_turns_first_since(old @plan)
 
-  // No frame is run more than one of a waiting frame's turns ahead of it.
+  // No frame is run more than one of a waiting frame's turns ahead of it, except that a first turn
+  // may pass a frame that has had its own.
   claim @plan.is_fair_since(old @plan)
 
   proof slots_are_valid(@waiting.items(), @plan, @starts)
@@ -245,8 +248,11 @@ pub fn Scheduler.give_up(edit self, min_steps: Size = 0) -> List<Report> {
 }
 
 fn goes_before(a: Job, b: Job) -> Bool {
+  if a.is_in_first_turn() != b.is_in_first_turn() { return a.is_in_first_turn() }
   a.turn_end < b.turn_end or (a.turn_end == b.turn_end and a.id < b.id)
 }
+
+fn Job.is_in_first_turn(self) -> Bool { @turn_end == @turn_size }
 
 // Runs the rest of the job's turn, or `limit` steps if that's less. Returns the steps that it took.
 fn Job.take_turn(edit self, limit: Size) -> Size {

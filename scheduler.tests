@@ -59,6 +59,12 @@ test "a first turn interrupts a later one" {
   expect scheduler.run(8063)
     == [Report { id: 1, outcome: :released(dump(1000)), effort: Effort { steps: 8063 } }]
   expect steps(scheduler.unfinished()) == [10_000]
+
+  // The interrupted turn carries on, and the frame ends up as if it had never been paused.
+  var alone = silent(8).decoder()
+  alone.run(10_200)
+  expect scheduler.run(200) == []
+  expect scheduler.unfinished().map(report => report.effort) == [alone.effort()]
 }
 
 test "a tight budget finishes some frames, and doesn't just start them all" {
@@ -123,11 +129,16 @@ fn Entry.report(self) -> Report {
   Report { id: @id, outcome: @decoder.outcome(), effort: @decoder.effort() }
 }
 
+// First turns come first, then the turn that ends soonest, and then the earliest frame.
+fn Entry.rank(self) -> (Bool, Int, Size) {
+  turns_had = @decoder.effort().steps / @turn
+  (turns_had > 0, (turns_had + 1) * @turn, @id)
+}
+
 fn Model.run(edit self, budget: Size) -> List<Report> {
   var finished = List<Report>()
   for _ in 0..budget {
-    at = @entries.find_min_by(e => ((e.decoder.effort().steps / e.turn + 1) * e.turn, e.id))
-      else break
+    at = @entries.find_min_by(entry => entry.rank()) else break
     @entries[at].decoder.run(1)
     @spent += 1
     if @entries[at].decoder.is_finished() { finished.push(@entries.remove(at).report()) }
@@ -146,7 +157,7 @@ test "it agrees with a plain scheduler" (actions: Actions, is_patient: Bool) {
   for action in actions {
     match action {
       :add(strength, seed) => {
-        size = Int(seed) % 3
+        size = [0, 1, 2, 10, 24][Int(seed) % 5]
         sample = heard(List.filled(size, seed), [9.0, 2.5, 1.0, -8.0][Int(strength)], seed)
         expect scheduler.add_sample(sample) == model.added
         turn = Int(steps_per_bit) * (8 * size + 32 + 31)

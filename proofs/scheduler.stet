@@ -241,6 +241,7 @@ proof fn slots_are_valid(jobs: [Job], plan: Rota, starts: [Decoder]) {
   require agree(jobs, plan.slots, starts)
   require every job in jobs {
     0 <= job.steps() < job.turn_end <= job.steps() + job.turn_size
+      and job.is_in_first_turn() == (job.steps() < job.turn_size)
   }
 
   claim plan.is_valid()
@@ -259,10 +260,17 @@ internal proof fn a_batch_is_fair(
   require plan.is_new(turn_sizes),
     progress(finished) == later.finished,
     progress(dropped) == later.waiting(0)
+  require every report in finished + dropped { report.id < turn_sizes.size }
 
   claim every left in dropped {
-    left.id < turn_sizes.size and every report in finished + dropped {
-      report.effort.steps <= left.effort.steps + turn_sizes[left.id]
+    every report in finished + dropped {
+      is_within_first_turn = report.effort.steps <= turn_sizes[report.id]
+      is_within_a_turn = report.effort.steps <= left.effort.steps + turn_sizes[left.id]
+      if left.effort.steps < turn_sizes[left.id] {
+        is_within_first_turn and is_within_a_turn
+      } else {
+        is_within_first_turn or is_within_a_turn
+      }
     }
   }
 
