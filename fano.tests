@@ -53,6 +53,31 @@ test "a frame of an impossible size is refused" {
   expect "{BadFrameSize { soft_bits: 3 }}" == "no frame of this code has 3 soft bits"
 }
 
+test "a frame with no telemetry is refused, whether it was sent or the receiver is stuck" {
+  soft = each(List.filled(126, i8(-100)), noiseless([]).soft)
+  expect Decoder.new(layland_lushbaugh, usual_metric(), soft) fails BadFrameSize { soft_bits: 126 }
+  expect decode_all(layland_lushbaugh, usual_metric(), [soft], 1000) fails BadFrameSize {
+    soft_bits: 126,
+  }
+
+  var queue = Scheduler.new()
+  expect queue.add(layland_lushbaugh, usual_metric(), soft) fails BadFrameSize { soft_bits: 126 }
+  expect queue.next_id == 0 and queue.is_idle()
+}
+
+test "the shortest frame has one byte, and a stuck receiver doesn't give it" {
+  shortest = noiseless([0])
+  stuck = Sample { metric: usual_metric(), soft: List.filled(142, i8(-100)) }
+  expect shortest.soft.size == 142
+  expect decode_samples([shortest], 1000) == [(0, :released([0]), 71)]
+  expect decode_samples([stuck], 1000) == [(0, :bad_checksum, 71)]
+}
+
+test "all ones is valid telemetry" {
+  ones = List.filled(4, u8(0xff))
+  expect decode_samples([noiseless(ones)], 1000) == [(0, :released(ones), 95)]
+}
+
 // With a code this weak, noise often leads the search to the end by a wrong path.
 test "a wrong path is never released" {
   var rng = random.new(5)
