@@ -58,6 +58,7 @@ pub fn Decoder.outcome(self) -> Outcome {
     (result is :released(_)) == frame.has_valid_checksum(@search.message())
   }
 
+  claim if result is :released(telemetry) { telemetry.size > 0 }
   claim if result is :released(telemetry) {
     telemetry == @search.message()[..@search.message().size - 4]
   }
@@ -67,13 +68,16 @@ pub fn Decoder.outcome(self) -> Outcome {
   :released(telemetry)
 }
 
-// Whether this is what a search has found. Telemetry has to be followed by its valid checksum.
+// Whether this is what a search has found. Telemetry can't be empty, and has to be followed by its
+// valid checksum.
 internal spec fn Outcome.is_right_for(self, search: Search) -> Bool {
   if not search.is_finished() { return self is :unfinished }
   message = search.message()
   match self {
     :released(telemetry) => {
-      frame.has_valid_checksum(message) and telemetry == message[..message.size - 4]
+      telemetry.size > 0
+        and frame.has_valid_checksum(message)
+        and telemetry == message[..message.size - 4]
     }
     :bad_checksum => not frame.has_valid_checksum(message)
     :unfinished => false

@@ -65,6 +65,16 @@ test "a frame with no telemetry is refused, whether it was sent or the receiver 
   expect queue.next_id == 0 and queue.is_idle()
 }
 
+test "whatever the code, a stuck receiver never gives an empty frame" (code: Code, level: i8) {
+  metric = usual_metric()
+  for size in 0..=frame_size(code, 4) {
+    soft = List.filled(size, level)
+    reports = decode_all(code, metric, [soft], 1000) catch BadFrameSize(_) { continue }
+    expect reports.all(report => report.outcome != :released([]))
+    expect size > frame_size(code, 0)
+  }
+}
+
 test "the shortest frame has one byte, and a stuck receiver doesn't give it" {
   shortest = noiseless([0])
   stuck = Sample { metric: usual_metric(), soft: List.filled(142, i8(-100)) }
