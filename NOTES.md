@@ -1,14 +1,13 @@
 # Notes
 
 ## Open questions about the spec
-- **Can a beacon send a frame with no telemetry?** We allow it. Such a frame is all zeros, checksum included, so a receiver that's stuck low is released as one, and so is silence if the spacing is wide. If no beacon sends one, its size should be refused.
 - **Which beacon is it?** The spec names no code, frame format or checksum. We chose rate 1/2 codes of up to 64 taps, and a frame of telemetry, a CRC-32 and a tail of zeros. A real satellite's format may differ.
 - **What is a unit of work?** We count one step for each move of the search: forward a bit, back a bit, or lowering the threshold. Setting a frame up and testing its checksum take time in proportion to its length, and aren't charged to the budget.
 
 ## Rules that must always hold
 1. Pausing a frame and resuming it gives me the same result and step count as running it straight through, whether I pause it or a Scheduler does. It makes no difference how I split up a budget.
 2. My frames together never take more steps than the budget that I gave.
-3. I'm only given telemetry whose checksum is valid.
+3. I'm only given telemetry whose checksum is valid, and never a frame with no telemetry.
 4. A frame that isn't finished is reported as unfinished. No frame is lost, or reported twice.
 5. A stubborn frame doesn't hold up the easy ones beyond its share. No frame takes a step beyond its first turn while another is waiting in its first turn, and no such step puts it more than one of a waiting frame's turns ahead of that frame.
 6. A frame's memory depends on its length, and not on how long it's searched or how long it waits.
@@ -17,4 +16,3 @@
 ## Other rules
 - A search that reaches the end with a bad checksum is over. It doesn't try other paths, since each try would be another chance for noise to pass the checksum.
 - When both branches score the same, the search tries 0 first.
-- A frame may hold no telemetry at all.

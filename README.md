@@ -38,7 +38,7 @@ demo/main.stet decodes a whole pass with two budgets. Build it with `stet build 
 | `Scheduler.new(steps_per_bit = 4)` | For frames that keep arriving. `add(code, metric, soft)` queues one, and `run(budget)` returns those that finish. The rest stay paused, where `unfinished()` lists them and `give_up(min_steps = 0)` drops them. `spent` is the total of steps, and `next_id` is how many frames were added. |
 | `Decoder.new(code, metric, soft)` | One frame by itself, with `run(limit)`, `outcome()` and `effort()`. |
 
-- **A frame** is the telemetry, its big-endian CRC-32, and a tail of zeros that's one shorter than the constraint length. Bytes go highest bit first. Finding where a frame starts is up to the caller.
+- **A frame** is the telemetry, its big-endian CRC-32, and a tail of zeros that's one shorter than the constraint length. Bytes go highest bit first. Finding where a frame starts is up to the caller. A frame with no telemetry can't be decoded: `encode` and `frame_size` answer for one, but under every code its size is refused with `BadFrameSize`, like any other impossible size.
 - **A soft bit** is an i8: positive for a 1, negative for a 0, and larger the surer it is. Use 0 for one that was lost. 127, -127 and -128 mean that the receiver saturated, and stand for any louder level too.
 - **A metric** has to be built for about the channel that its frames were heard on. With `Channel.at_db(-6.0)`'s, or with soft bits an eighth of the amplitude that it expects, even a frame with no errors may never finish.
 - **A step** is one move: forward a bit, back a bit, or lowering the threshold. A clean frame takes one for each bit.
@@ -73,7 +73,8 @@ A step took about 9 ns on one core of a Xeon. A waiting frame holds 12 bytes for
 **Reports**
 - `decode_all` reports each frame's id exactly once. In a Scheduler, each id stays waiting until `run` or `give_up` reports it. `run` never reports a frame as unfinished, and `unfinished` and `give_up` always do. Those two list just the frames that they should, in order of their ids.
 - An outcome is `unfinished` exactly when its frame's search hasn't reached the end. Otherwise the telemetry is released exactly when the message that the search found ends in its CRC-32. That holds for a Decoder, a Scheduler and `decode_all`.
-- Soft bits are refused exactly when their number isn't the `frame_size` of any telemetry, and a refused frame leaves a Scheduler as it was.
+- Soft bits are refused exactly when their number isn't the `frame_size` of one or more bytes of telemetry, and a refused frame leaves a Scheduler as it was.
+- Released telemetry is never empty.
 
 **Memory**
 - Running a Decoder allocates no memory, and nor does a frame's turn in a Scheduler. The queue's work between turns is only tested.
@@ -81,7 +82,7 @@ A step took about 9 ns on one core of a Xeon. A waiting frame holds 12 bytes for
 proved.stet has the claims that compare several calls.
 
 ## What's checked on every call
-- A finished frame's CRC-32. A wrong path through noise can still match by chance, about once in 2^32, and a CRC is no defense against forgery. Two plain patterns always match: all zeros, as a frame with no telemetry, and all ones, as the four bytes `ff ff ff ff`. So a stuck receiver can give the first, and with some short codes the second.
+- A finished frame's CRC-32. A wrong path through noise can still match by chance, about once in 2^32, and a CRC is no defense against forgery. One plain pattern always matches: all ones, as the four bytes `ff ff ff ff`. With some short codes, a stuck receiver can give that.
 - That the counts have room. `run` requires that a Decoder's steps, or a Scheduler's `spent`, plus the new budget come to at most `max_steps`, which is 2^61. `add` requires that `next_id` is below 2^56. Otherwise the call panics before it changes anything. Either would take centuries of work to reach, and `decode_all` never does. If your program has a `must` line about panics, it has to prove these, so test them before a call in a loop.
 
 ## What's only tested

@@ -19,6 +19,7 @@ BadFrameSize is Shown {
 
 pub type Decoder { internal readonly search: Search }
   claim @search.is_sound()
+  claim @search.message_bits / 8 > 4  // The message has more than its checksum.
 
 // `soft` has exactly one frame's soft bits, and its size says how much telemetry there is. This is
 // all the memory that the search will need.

@@ -3,7 +3,9 @@ import ./channel { Channel }
 import ./code { layland_lushbaugh }
 import ./samples { clean, corrupt, heard, hopeless }
 
-test "a clean frame is released, whatever its code" (code: Code, telemetry: List<u8>) {
+type Telemetry = List<u8> where it.size > 0
+
+test "a clean frame is released, whatever its code" (code: Code, telemetry: Telemetry) {
   soft = frame.encode(code, telemetry).map(bit => if bit { i8(127) } else { i8(-128) })
   var decoder = Decoder.new(code, Metric.new(Channel.at_db(3.0)), soft)
   decoder.run(1_000_000)
@@ -42,7 +44,7 @@ test "silence and a stuck receiver give no telemetry" {
 }
 
 test "soft bits that aren't one whole frame are refused" {
-  size = each(0, 62, 125, 127, 128, 141)
+  size = each(0, 62, 125, 126, 127, 128, 141)
   metric = Metric.new(Channel.at_db(2.0))
   soft = List.filled(size, i8(0))
   expect Decoder.new(layland_lushbaugh, metric, soft) fails BadFrameSize { soft_bits: size }

@@ -34,6 +34,7 @@ pub const layland_lushbaugh: Code = code.layland_lushbaugh
 pub const max_steps: Int = search.max_steps
 
 // Returns the bits that a beacon sends for this telemetry, with its checksum and the code's tail.
+// If there's no telemetry, the frame can't be decoded.
 pub fn encode(code: Code, telemetry: [u8]) -> List<Bool> { frame.encode(code, telemetry) }
 
 // How many bits are sent for this many bytes of telemetry.

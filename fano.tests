@@ -108,7 +108,7 @@ test "each frame ends up as it would alone, and the budget is kept" (seed: u32, 
   taps = Code.of(rng.next() | 1, rng.next()) else panic("a generator is odd")
   link = Channel.at_db(3.0 * rng.float())
   scoring = Metric.new(link)
-  frames = List.filled_by(6, size => link.transmit(encode(taps, rng.bytes(size)), edit rng))
+  frames = List.filled_by(6, size => link.transmit(encode(taps, rng.bytes(size + 1)), edit rng))
   reports = decode_all(taps, scoring, frames, budget)
   expect reports.map(report => report.id).sorted() == [0, 1, 2, 3, 4, 5]
 

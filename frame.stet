@@ -19,14 +19,16 @@ pub fn frame_size(code: Code, telemetry_size: Size) -> Int {
 }
 
 // Returns the bytes in the message of a frame with this many bits, or none if no frame has as many.
+// A frame has to hold some telemetry. An empty one would be all zeros, checksum included, so a
+// receiver that's stuck low would pass for it.
 internal fn message_size(code: Code, sent_bits: Size) -> Size? {
-  claim if result is some(size) { size >= 4 and frame_size(code, size - 4) == sent_bits }
+  claim if result is some(size) { size > 4 and frame_size(code, size - 4) == sent_bits }
   claim every bytes: Size {
-    if frame_size(code, bytes) == sent_bits { result == bytes + 4 }
+    if bytes > 0 and frame_size(code, bytes) == sent_bits { result == bytes + 4 }
   }
 
   coded_bits = sent_bits - 2 * code.tail_size()
-  if coded_bits >= 16 * checksum_size and coded_bits % 16 == 0 { coded_bits / 16 } else { none }
+  if coded_bits > 16 * checksum_size and coded_bits % 16 == 0 { coded_bits / 16 } else { none }
 }
 
 // Returns a message's telemetry, or none if its checksum is wrong.

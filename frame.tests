@@ -23,11 +23,16 @@ test "a message that's too short for a checksum is refused" {
 test "a frame's size gives its message's size" (code: Code, telemetry: List<u8>) {
   size = encode(code, telemetry).size
   expect size == frame_size(code, telemetry.size)
-  expect message_size(code, size) == telemetry.size + 4
+  expect message_size(code, size) == if telemetry.is_empty() { none } else { telemetry.size + 4 }
   for extra in 1..16 { expect message_size(code, size + extra) is none }
 }
 
-test "no frame is shorter than a checksum and a tail" {
+test "no frame is shorter than a byte, a checksum and a tail" {
+  expect frame_size(layland_lushbaugh, 1) == 142
+  for size in 0..142 { expect message_size(layland_lushbaugh, size) is none }
+}
+
+test "no telemetry can still be encoded" {
   expect frame_size(layland_lushbaugh, 0) == 126
-  for size in 0..126 { expect message_size(layland_lushbaugh, size) is none }
+  expect encode(layland_lushbaugh, []) == List.filled(126, false)
 }

@@ -27,13 +27,13 @@ fn bytes_held(queue: Scheduler) -> Int {
 }
 
 test "a decoder takes 12 bytes for each soft bit" {
-  sample = hopeless(each(0, 1, 64, 1000))
+  sample = hopeless(each(1, 2, 64, 1000))
   expect sim.bytes_allocated(() => { _ = sample.decoder() })
     == bytes_per_soft_bit * sample.soft.size
 }
 
 test "a waiting frame takes little more than its decoder" {
-  sample = hopeless(each(0, 1, 64, 1000))
+  sample = hopeless(each(1, 2, 64, 1000))
   var queue = Scheduler.new()
   allocated = sim.bytes_allocated(() => add_to(edit queue, sample))
   expect 0 <= allocated - bytes_per_soft_bit * sample.soft.size <= bytes_per_waiting_frame

@@ -94,7 +94,7 @@ test "a frame that's refused changes nothing" {
 }
 
 test "it makes no difference how a budget is split up" (seed: u32, budgets: List<u8>) {
-  frames = List.filled_by(4, i => heard("faint"[..i], 1.5, Int(seed) + i))
+  frames = List.filled_by(4, i => heard("faint"[..i + 1], 1.5, Int(seed) + i))
   var in_parts = scheduler_of(frames, 1), at_once = scheduler_of(frames, 1)
   var reports = List<Report>()
   for budget in budgets { reports.append(in_parts.run(budget)) }
@@ -157,7 +157,7 @@ test "it agrees with a plain scheduler" (actions: Actions, is_patient: Bool) {
   for action in actions {
     match action {
       :add(strength, seed) => {
-        size = [0, 1, 2, 10, 24][Int(seed) % 5]
+        size = [1, 2, 3, 10, 24][Int(seed) % 5]
         sample = heard(List.filled(size, seed), [9.0, 2.5, 1.0, -8.0][Int(strength)], seed)
         expect scheduler.add_sample(sample) == model.added
         turn = Int(steps_per_bit) * (8 * size + 32 + 31)

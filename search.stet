@@ -27,7 +27,7 @@ type Node { gains: [Gain; 4], history: u64 = 0, taken: Gain = 0, spare: Gain? = 
 internal type Search {
   code: Code,
   threshold_step: Int,
-  message_bits: Size,
+  internal readonly message_bits: Size,
   nodes: List<Node>,
   depth: Size = 0,
 
