@@ -34,7 +34,7 @@ demo/main.stet decodes a whole pass with two budgets. Build it with `stet build 
 | `encode(code, telemetry)`, `frame_size(code, bytes)` | The bits that a beacon sends, and how many there are. |
 | `Channel.at_db(eb_n0)`, `Channel.new(amplitude, noise)` | Describes the link. Its `transmit(bits, edit rng)` simulates it. |
 | `Metric.new(channel, spacing = 4)` | Says how far to trust a soft bit, and by how many bits of evidence the threshold moves. |
-| `decode_all(code, metric, frames, budget)` | Decodes a batch, and gives one `Report` for each frame. If any frame has an impossible size, the whole call fails. |
+| `decode_all(code, metric, frames, budget)` | Decodes a batch, and gives one `Report` for each frame. Finished frames come first, in the order that they finished, and then the unfinished ones, in order of their ids. If any frame has an impossible size, the whole call fails. |
 | `Scheduler.new(steps_per_bit = 4)` | For frames that keep arriving. `add(code, metric, soft)` queues one, and `run(budget)` returns those that finish. The rest stay paused, where `unfinished()` lists them and `give_up(min_steps = 0)` drops them. `spent` is the total of steps, and `next_id` is how many frames were added. |
 | `Decoder.new(code, metric, soft)` | One frame by itself, with `run(limit)`, `outcome()` and `effort()`. |
 
@@ -71,7 +71,7 @@ A step took about 9 ns on one core of a Xeon. A waiting frame holds 12 bytes for
 - If `run` or `decode_all` leaves a frame unfinished, no frame that took a step in that call is ahead of it by more than one of the unfinished frame's turns. Only a first turn may go further, and only past a frame that has had its own. That limits each rival, but not their total, so a long frame that needs a second turn can wait for many turns of short ones.
 
 **Reports**
-- `decode_all` reports each frame's id exactly once. In a Scheduler, each id stays waiting until `run` or `give_up` reports it. `run` never reports a frame as unfinished, and `unfinished` and `give_up` always do. Those two list just the frames that they should, in order of their ids.
+- `decode_all` reports each frame's id exactly once. Its unfinished reports come last, in order of their ids. In a Scheduler, each id stays waiting until `run` or `give_up` reports it. `run` never reports a frame as unfinished, and `unfinished` and `give_up` always do. Those two list just the frames that they should, in order of their ids.
 - An outcome is `unfinished` exactly when its frame's search hasn't reached the end. Otherwise the telemetry is released exactly when the message that the search found ends in its CRC-32. That holds for a Decoder, a Scheduler and `decode_all`.
 - Soft bits are refused exactly when their number isn't the `frame_size` of one or more bytes of telemetry, and a refused frame leaves a Scheduler as it was.
 - Released telemetry is never empty.
@@ -88,5 +88,5 @@ proved.stet has the claims that compare several calls.
 ## What's only tested
 - That the search is Fano's algorithm, by comparing its path and its counts with a textbook version's, and that it recovers faint frames. No proof says that released telemetry is what was sent.
 - That a frame takes 12 bytes for each soft bit, that it doesn't grow while it waits in a Scheduler, and that its decoder is freed once it has left. memory.tests counts the bytes that are allocated.
-- The order of `decode_all`'s reports.
+- That `decode_all` keeps its finished reports in the order that they finished.
 - The encoder and the simulated channel, and that the metric fits what a channel delivers, however loud it is. The metric clamps its scores to their range, and it's only tested that this never changes one.

@@ -44,8 +44,8 @@ pub fn frame_size(code: Code, telemetry_size: Size) -> Int {
 
 // Decodes frames that were heard on one channel, in at most `budget` steps altogether. Each frame
 // gets one report, whose id is the frame's position. They come in the order that the frames
-// finished, and then the unfinished ones follow. If any frame has an impossible size, this fails
-// before it takes a step.
+// finished, and then the unfinished ones follow in order of their ids. If any frame has an
+// impossible size, this fails before it takes a step.
 pub fn decode_all(code: Code, metric: Metric, frames: [List<i8>], budget: Size) -> List<Report>
     fails BadFrameSize {
   claim fails == frames.any(soft => frame.message_size(code, soft.size) is none)
@@ -60,6 +60,15 @@ pub fn decode_all(code: Code, metric: Metric, frames: [List<i8>], budget: Size) 
   claim if succeeds {
     every report in result {
       report.id < frames.size and report.is_true_of(Decoder.new(code, metric, frames[report.id]))
+    }
+  }
+
+  // An unfinished report is only followed by other unfinished ones, with higher ids.
+  claim if succeeds {
+    every at in 1..result.size {
+      if result[at - 1].outcome is :unfinished {
+        result[at].outcome is :unfinished and result[at - 1].id < result[at].id
+      }
     }
   }
 

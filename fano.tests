@@ -1,5 +1,5 @@
 import random
-import ./samples { Sample, dump, noiseless, silent, usual_metric }
+import ./samples { Sample, dump, heard, noiseless, silent, usual_metric }
 
 // Gives each report's id, outcome and steps.
 fn decode_samples(frames: [Sample], budget: Size) -> List<(Size, Outcome, Int)> {
@@ -34,6 +34,31 @@ test "short stubborn frames have just one turn each before a long easy one" {
 test "a long stubborn frame has its whole first turn before a short one has a second" {
   expect decode_samples([silent(1000), silent(8), noiseless(dump(8))], 40_000)
     == [(2, :released(dump(8)), 127), (0, :unfinished, 32_252), (1, :unfinished, 7621)]
+}
+
+test "finished frames come in the order that they finished, and then the rest by id" {
+  frames = [silent(64), noiseless(dump(64)), silent(8), noiseless(dump(8)), silent(8)]
+  expect decode_samples(frames, 10_000) == [
+    (3, :released(dump(8)), 127),
+    (1, :released(dump(64)), 575),
+    (0, :unfinished, 2300),
+    (2, :unfinished, 3556),
+    (4, :unfinished, 3442),
+  ]
+}
+
+// The frames that a smaller budget finishes are the ones that finish first.
+test "a larger budget only adds to the end of the finished frames" (seed: u32) {
+  var rng = random.new(seed)
+  frames =
+    List.filled_by(6, _ => heard(dump(rng.between(1, 24)), 4.0 * rng.float(), rng.below(1000)))
+  var earlier = List<(Size, Outcome, Int)>()
+  for budget in 0..=8000 by 500 {
+    finished =
+      decode_samples(frames, budget).filter(((_, outcome, _)) => outcome is not :unfinished)
+    expect finished.first_items(earlier.size) == earlier
+    earlier = finished
+  }
 }
 
 test "no frames, or no budget" {

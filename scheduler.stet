@@ -208,6 +208,7 @@ pub fn Scheduler.give_up(edit self, min_steps: Size = 0) -> List<Report> {
   claim every report in result { report.is_true(@starts) }
   claim identical(@plan, (old @plan).after_giving_up(min_steps))
   claim progress(result) == (old @plan).waiting(min_steps)
+  claim every at in 1..result.size { result[at - 1].id < result[at].id }
 
   var dropped = List<Report>()
   jobs = replace(edit @waiting, Heap()).into_list()

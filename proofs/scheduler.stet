@@ -215,6 +215,7 @@ proof fn sorted_reports_list_the_slots(
   require every i in 1..reports.size { reports[i - 1].id <= reports[i].id }
 
   claim progress(reports) == plan.waiting(min_steps)
+  claim every i in 1..reports.size { reports[i - 1].id < reports[i].id }
 
   listed = progress(reports)
   jobs_list_the_slots(jobs, plan, starts, min_steps)
