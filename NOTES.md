@@ -1,8 +1,7 @@
 # Notes
 
 ## Open questions about the spec
-- **Which beacon is it?** The spec names no code, frame format or checksum. We chose rate 1/2 codes of up to 64 taps, and a frame of telemetry, a CRC-32 and a tail of zeros. A real satellite's format may differ.
-- **What is a unit of work?** We count one step for each move of the search: forward a bit, back a bit, or lowering the threshold. Setting a frame up and testing its checksum take time in proportion to its length, and aren't charged to the budget.
+None.
 
 ## Rules that must always hold
 1. Pausing a frame and resuming it gives me the same result and step count as running it straight through, whether I pause it or a Scheduler does. It makes no difference how I split up a budget.

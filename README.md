@@ -41,7 +41,7 @@ demo/main.stet decodes a whole pass with two budgets. Build it with `stet build 
 - **A frame** is the telemetry, its big-endian CRC-32, and a tail of zeros that's one shorter than the constraint length. Bytes go highest bit first. Finding where a frame starts is up to the caller. A frame with no telemetry can't be decoded: `encode` and `frame_size` answer for one, but under every code its size is refused with `BadFrameSize`, like any other impossible size.
 - **A soft bit** is an i8: positive for a 1, negative for a 0, and larger the surer it is. Use 0 for one that was lost. 127, -127 and -128 mean that the receiver saturated, and stand for any louder level too.
 - **A metric** has to be built for about the channel that its frames were heard on. With `Channel.at_db(-6.0)`'s, or with soft bits an eighth of the amplitude that it expects, even a frame with no errors may never finish.
-- **A step** is one move: forward a bit, back a bit, or lowering the threshold. A clean frame takes one for each bit.
+- **A step** is one move: forward a bit, back a bit, or lowering the threshold. A clean frame takes one for each bit. Setting a frame up and testing its checksum take time in proportion to its length, and aren't charged to the budget.
 - **A budget**, or a Decoder's limit, is a `Size`, from 0 to 2^56. For no limit, pass `Size.largest()`. A number outside that range, such as `max_steps`, either won't compile or panics.
 - **A turn** is `steps_per_bit` steps for each bit of the frame, and a frame is in its first turn until it has had that many. While any waiting frame is in its first turn, every step goes to such a frame, even if another is partway through a later turn, which it resumes afterwards. Among frames in their first turn, or among the rest if there are none, a step goes to the one that will have had the fewest by the end of its turn, and a tie goes to the one that was added first. So short frames have their first turns before long ones.
 - **First turns need room.** A budget that's too small for the first turns of the frames that arrive can leave others waiting. A long frame of noise gets its whole first turn before a short faint frame has a second, and a long frame's first turn waits for those of shorter frames.
