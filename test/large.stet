@@ -1,5 +1,5 @@
-// Runs sizes that are too large for the ordinary tests: one very long frame, and a crowd of frames
-// that want more than their budget.
+// Runs sizes that are too large for the ordinary tests: one very long frame, a crowd of frames that
+// want more than their budget, and the two together.
 
 import fano
 import random
@@ -43,7 +43,22 @@ fn decode_a_crowd() {
   Console.print("{released} of the 5000 faint frames were recovered")
 }
 
+// The budget has just enough for a first turn for each silent frame, and for the long one to
+// finish.
+fn decode_a_megabyte_in_a_crowd() {
+  var rng = random.new(3)
+  telemetry = rng.bytes(1_000_000)
+  dump = fano.encode(code, telemetry).map(bit => if bit { i8(32) } else { i8(-32) })
+  silence = List.filled(fano.frame_size(code, 8), i8(0))
+  budget = 10_000 * 2 * silence.size + dump.size / 2
+  frames = [dump] + List.filled(10_000, silence)
+  reports = fano.decode_all(code, fano.Metric.new(fano.Channel.at_db(2.5)), frames, budget)
+  if reports[0].outcome != :released(telemetry) { panic("the short frames starved the long one") }
+  Console.print("a megabyte was recovered among 10,000 silent frames")
+}
+
 fn main() {
   decode_a_megabyte()
   decode_a_crowd()
+  decode_a_megabyte_in_a_crowd()
 }
