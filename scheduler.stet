@@ -184,6 +184,7 @@ pub fn Scheduler.unfinished(self) -> List<Report> {
 
   var reports = @waiting.unordered().map(job => job.report())
   spec unsorted = reports
+  prove every id: Int { times_reported(unsorted, id) == @times_waiting(id) }
   reports.sort_by(report => report.id)
   proof sorted_reports_list_the_slots(@waiting.items(), unsorted, reports, @plan, @starts, 0)
   reports
