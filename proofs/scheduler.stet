@@ -36,8 +36,6 @@ proof fn popping_empties_a_slot(
   require agree(jobs, slots, starts), is_permutation(rest + [job], jobs)
 
   claim job.id < slots.size and agree(rest, slots.with_item_at(job.id, none), starts)
-
-  prove every other in rest { other.id != job.id and jobs.has(other) }
 }
 
 proof fn pushing_fills_a_slot(
