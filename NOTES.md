@@ -8,7 +8,7 @@ None.
 2. My frames together never take more steps than the budget that I gave.
 3. I'm only given telemetry whose checksum is valid, and never a frame with no telemetry.
 4. A frame that isn't finished is reported as unfinished. No frame is lost, or reported twice.
-5. A stubborn frame doesn't hold up the easy ones beyond its share. No frame takes a step beyond its first turn while another is waiting in its first turn, and no such step puts it more than one of a waiting frame's turns ahead of that frame.
+5. A stubborn frame doesn't hold up the easy ones beyond its share. No frame takes a step beyond its first turn while another is waiting in its first turn. No step after its first turn puts a frame ahead of a waiting one by more than one of the waiting frame's turns.
 6. A frame's memory depends on its length, and not on how long it's searched or how long it waits.
 7. No input makes a call panic or hang, and so lose my waiting frames.
 
