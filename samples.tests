@@ -46,6 +46,21 @@ pub fn usual_metric() -> Metric { Metric.new(Channel.at_db(2.5)) }
 // Some telemetry of this size.
 pub fn dump(size: Size) -> List<u8> { List.filled_by(size, i => u8.wrap(i)) }
 
+// The bits of some bytes, with each byte's highest first.
+pub fn bits_of(bytes: [u8]) -> List<Bool> {
+  bytes.flat_map(byte => byte.to_radix(2, 8).bytes.map(digit => digit == '1'))
+}
+
+// Bits as they're heard with no noise. A negative level turns them upside down.
+pub fn at_level(bits: [Bool], level: i8 = 32) -> List<i8> {
+  bits.map(bit => if bit { level } else { -level })
+}
+
+// These soft bits, with the first few negated.
+pub fn damaged(soft: [i8], count: Size) -> List<i8> {
+  soft[..count].map(bit => -bit) + soft[count..]
+}
+
 fn transmit(bits: [Bool], db: F64, seed: Int) -> Sample {
   var rng = random.new(seed)
   channel = Channel.at_db(db)

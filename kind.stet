@@ -1,0 +1,57 @@
+// The kinds of frame that a receiver listens for, and how their sync words are recognized.
+
+// The usual choice of sync word.
+pub const usual_sync_word: List<u8> = [0x03, 0x47, 0x76, 0xc7, 0x27, 0x28, 0x95, 0xb0]
+
+type TelemetrySize = Int where 1 <= it <= 1_048_576
+type Percent = Int where 1 <= it <= 100
+
+// `signs` has 1 for each 1 in the sync word, and -1 for each 0, in the order that they're sent.
+pub type Kind { signs: List<i8>, internal readonly telemetry_size: TelemetrySize, percent: Percent }
+  where 16 <= signs.size <= 256
+
+// Why a kind or a receiver was refused. Each number is the one that was given.
+pub type BadSetup = no_kinds | sync_word_size(Size) | telemetry_size(Int) | percent(Int)
+
+BadSetup is Shown {
+  fn text(self) -> Text {
+    match self {
+      :no_kinds => "a receiver needs at least one kind of frame"
+      :sync_word_size(size) => "a sync word has 2 to 32 bytes, not {size}"
+      :telemetry_size(size) => "a frame has 1 to 1,048,576 bytes of telemetry, not {size}"
+      :percent(percent) => "a match is 1 to 100 percent, not {percent}"
+    }
+  }
+}
+
+// `percent` is how closely soft bits have to follow the sync word to start a frame.
+pub fn Kind.new(sync_word: [u8], telemetry_size: Int, percent: Int = 60) -> Kind fails BadSetup {
+  if not (2 <= sync_word.size <= 32) { fail :sync_word_size(sync_word.size) }
+  Kind {
+    signs: List.filled_by(8 * sync_word.size, at => {
+      if (sync_word[at / 8] >> (7 - at % 8)) & 1 == 1 { i8(1) } else { i8(-1) }
+    }),
+    telemetry_size: TelemetrySize.of(telemetry_size) else fail :telemetry_size(telemetry_size),
+    percent: Percent.of(percent) else fail :percent(percent),
+  }
+}
+
+// How many bits the sync word has.
+internal fn Kind.sync_size(self) -> Size { @signs.size }
+
+internal type Polarity = upright | upside_down
+
+// Says which way up these soft bits match the sync word, or returns none if they don't match it.
+// It goes by their correlation, so their level makes no difference.
+internal fn Kind.polarity_of(self, soft: [i8]) -> Polarity? {
+  require soft.size == @signs.size
+
+  var sum = 0, squares = 0
+  for at, bit in soft {
+    sum += Int(@signs[at]) * bit
+    squares += Int(bit) * bit
+  }
+
+  if squares == 0 or 10_000 * sum * sum < @percent * @percent * soft.size * squares { return none }
+  if sum < 0 { :upside_down } else { :upright }
+}
