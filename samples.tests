@@ -5,6 +5,7 @@ import ./channel { Channel }
 import ./code { layland_lushbaugh }
 import ./decoder { Decoder }
 import ./frame
+import ./kind { usual_sync_word }
 import ./metric { Metric }
 
 pub data Sample { metric: Metric, soft: List<i8> }
@@ -55,6 +56,13 @@ pub fn bits_of(bytes: [u8]) -> List<Bool> {
 pub fn at_level(bits: [Bool], level: i8 = 32) -> List<i8> {
   bits.map(bit => if bit { level } else { -level })
 }
+
+// A sync word and a frame, with no noise.
+pub fn beacon(telemetry: [u8], level: i8 = 32, word: [u8] = usual_sync_word) -> List<i8> {
+  at_level(bits_of(word) + frame.encode(layland_lushbaugh, telemetry), level)
+}
+
+pub fn silence(size: Size) -> List<i8> { List.filled(size, i8(0)) }
 
 // These soft bits, with the first few negated.
 pub fn damaged(soft: [i8], count: Size) -> List<i8> {

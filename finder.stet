@@ -1,0 +1,88 @@
+// Finds the frames in a stream of soft bits, and cuts them out for decoding.
+//
+// A beacon is a sync word and its frame. Its sync word is only tried once its last soft bit has
+// been heard. So frames are found in the order that they end, and nothing has to be remembered but
+// the latest soft bits.
+
+import ./code { Code }
+import ./frame
+import ./kind { BadSetup, Kind }
+
+// Where a frame was in the stream, and how it was heard.
+internal data Origin {
+  kind: Size,
+  position: Size,
+  level: F64,
+  is_upside_down: Bool,
+  is_cut_short: Bool,
+}
+
+// `soft` is ready to decode. It's the right way up, and doesn't include the sync word.
+internal data Found { origin: Origin, soft: List<i8> }
+
+internal type Finder {
+  internal readonly code: Code,
+  kinds: List<Kind>,
+
+  // The size of the longest beacon of any kind.
+  longest: Size,
+
+  // The end of this pass. It has at least the last `longest` soft bits, if there have been as many.
+  recent: List<i8> = [],
+
+  // How many soft bits have been fed, in all passes.
+  position: Size = 0,
+}
+
+internal fn Finder.new(code: Code, kinds: [Kind]) -> Finder fails BadSetup {
+  longest = kinds.map(kind => beacon_size(code, kind)).max() else fail :no_kinds
+  Finder { code, kinds, longest }
+}
+
+// Returns the frames that end among these soft bits, in that order. A tie goes to the lower kind.
+internal fn Finder.feed(edit self, soft: [i8]) -> List<Found> {
+  var found = List<Found>()
+  for bit in soft {
+    // Forgetting a beacon's worth at a time moves each soft bit just once.
+    if @recent.size >= 2 * @longest { @recent.remove_range(0, @longest) }
+    @recent.push(bit)
+    @position += 1
+    for number, kind in @kinds {
+      start = @recent.size - beacon_size(@code, kind)
+      if start >= 0 and @frame_at(number, start) is some(ended) { found.push(ended) }
+    }
+  }
+
+  found
+}
+
+// Returns the frame of this kind whose sync word starts here in `recent`, if the word matches.
+fn Finder.frame_at(self, number: Size, start: Size) -> Found? {
+  kind = @kinds[number]
+  polarity = try kind.polarity_of(@recent[start..start + kind.sync_size()])
+  is_upside_down = polarity is :upside_down
+  heard = @recent[start..start + beacon_size(@code, kind)]
+  origin = Origin {
+    kind: number,
+    position: @position - @recent.size + start,
+    level: level_of(heard),
+    is_upside_down,
+    is_cut_short: false,
+  }
+
+  soft = heard[kind.sync_size()..].map(bit => if is_upside_down { negated(bit) } else { bit })
+  Found { origin, soft }
+}
+
+fn beacon_size(code: Code, kind: Kind) -> Size {
+  kind.sync_size() + frame.frame_size(code, kind.telemetry_size)
+}
+
+// The mean size of the soft bits that weren't lost.
+fn level_of(soft: [i8]) -> F64 {
+  F64(soft.sum(bit => Int(bit).abs())) / F64(soft.count(bit => bit != 0))
+}
+
+fn negated(bit: i8) -> i8 {
+  if bit == -128 { 127 } else { -bit }
+}
