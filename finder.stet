@@ -1,8 +1,8 @@
 // Finds the frames in a stream of soft bits, and cuts them out for decoding.
 //
-// A beacon is a sync word and its frame. Its sync word is only tried once its last soft bit has
-// been heard. So frames are found in the order that they end, and nothing has to be remembered but
-// the latest soft bits.
+// A beacon is a sync word and its frame. Its sync word is only tried once the beacon's last soft
+// bit has been heard, or the pass has ended. So frames are found in the order that they end, and
+// nothing has to be remembered but the latest soft bits.
 
 import ./code { Code }
 import ./frame
@@ -56,21 +56,43 @@ internal fn Finder.feed(edit self, soft: [i8]) -> List<Found> {
   found
 }
 
-// Returns the frame of this kind whose sync word starts here in `recent`, if the word matches.
+// Returns the frames whose sync words were heard but whose ends weren't, in the order that they
+// would have ended. What's fed next is a new pass.
+internal fn Finder.end_pass(edit self) -> List<Found> {
+  var found = List<Found>()
+  for number, kind in @kinds {
+    first = max(@recent.size - beacon_size(@code, kind) + 1, 0)
+    for start in first..@recent.size - kind.sync_size() + 1 {
+      if @frame_at(number, start) is some(cut_short) { found.push(cut_short) }
+    }
+  }
+
+  found.sort_by(each => {
+    (each.origin.position + beacon_size(@code, @kinds[each.origin.kind]), each.origin.kind)
+  })
+
+  @recent.clear()
+  found
+}
+
+// Returns the frame of this kind whose sync word starts here in `recent`, if the word matches. Any
+// of its soft bits that haven't been heard are 0.
 fn Finder.frame_at(self, number: Size, start: Size) -> Found? {
   kind = @kinds[number]
   polarity = try kind.polarity_of(@recent[start..start + kind.sync_size()])
   is_upside_down = polarity is :upside_down
-  heard = @recent[start..start + beacon_size(@code, kind)]
+  heard = @recent[start..].first_items(beacon_size(@code, kind))
+  missing = beacon_size(@code, kind) - heard.size
   origin = Origin {
     kind: number,
     position: @position - @recent.size + start,
     level: level_of(heard),
     is_upside_down,
-    is_cut_short: false,
+    is_cut_short: missing > 0,
   }
 
-  soft = heard[kind.sync_size()..].map(bit => if is_upside_down { negated(bit) } else { bit })
+  var soft = heard[kind.sync_size()..].map(bit => if is_upside_down { negated(bit) } else { bit })
+  soft.grow_by(missing, 0)
   Found { origin, soft }
 }
 

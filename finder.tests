@@ -46,3 +46,40 @@ test "a frame is whole wherever it falls among the soft bits that are forgotten"
   found = finder.feed(silence(gap) + beacon(dump(1)))
   expect places(found) == [(0, gap)] and found[0].soft == noiseless(dump(1)).soft
 }
+
+test "a frame that's cut short is filled with zeros, which don't count toward its level" {
+  var finder = finder_of([8])
+  (size, level) = (each(64, 65, 317), each(i8(9), i8(-9)))
+  expect finder.feed(beacon("battery!", level)[..size]) == []
+  origin = Origin {
+    kind: 0,
+    position: 0,
+    level: 9.0,
+    is_upside_down: level < 0,
+    is_cut_short: true,
+  }
+
+  expect finder.end_pass()
+    == [Found { origin, soft: beacon("battery!", 9)[64..size] + silence(318 - size) }]
+  expect finder.end_pass() == []
+}
+
+test "a frame that ends with the pass is only found once" {
+  var finder = finder_of([8])
+  expect places(finder.feed(beacon("battery!"))) == [(0, 0)]
+  expect finder.end_pass() == []
+}
+
+test "frames that are cut short come in the order that they would have ended" {
+  var finder = finder_of([12, 8, 8])
+  word = beacon("battery!")[..64]
+  expect finder.feed(word + word) == []
+  expect places(finder.end_pass()) == [(1, 0), (2, 0), (0, 0), (1, 64), (2, 64), (0, 64)]
+}
+
+test "no sync word spans the end of a pass, and positions carry on" {
+  var finder = finder_of([8])
+  (whole, cut) = (beacon("battery!"), each(1, 32, 63))
+  expect finder.feed(whole[..cut]) + finder.end_pass() == []
+  expect places(finder.feed(whole[cut..] + whole)) == [(0, 318)]
+}
