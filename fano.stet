@@ -10,7 +10,9 @@ import ./channel
 import ./code
 import ./decoder
 import ./frame
+import ./kind
 import ./metric
+import ./receiver
 import ./scheduler
 import ./search
 
@@ -26,11 +28,19 @@ pub type Effort = search.Effort
 pub type Scheduler = scheduler.Scheduler
 pub type StepsPerBit = scheduler.StepsPerBit
 pub type Report = scheduler.Report
+pub type Kind = kind.Kind
+pub type BadSetup = kind.BadSetup
+pub type Receiver = receiver.Receiver
+pub type ReceiverReport = receiver.ReceiverReport
 
 // The usual choice of code, with a constraint length of 32.
 pub const layland_lushbaugh: Code = code.layland_lushbaugh
 
-// The most steps that a Decoder or a Scheduler can count. It would take centuries to reach.
+// The usual choice of sync word, which is 03 47 76 c7 27 28 95 b0.
+pub const usual_sync_word: List<u8> = kind.usual_sync_word
+
+// The most steps that a Decoder, a Scheduler or a Receiver can count. It would take centuries to
+// reach.
 pub const max_steps: Int = search.max_steps
 
 // Returns the bits that a beacon sends for this telemetry, with its checksum and the code's tail.
