@@ -1,8 +1,11 @@
 // A frame's memory depends on its length, and not on how long it's searched or how long it waits.
+// Apart from its waiting frames, a receiver's memory depends on its kinds.
 
 import sim
 import ./code { layland_lushbaugh }
-import ./samples { Sample, clean, corrupt, hopeless }
+import ./kind { Kind, usual_sync_word }
+import ./receiver { Receiver }
+import ./samples { Sample, beacon, clean, corrupt, hopeless, silence }
 import ./scheduler { Scheduler }
 
 // README.md promises these.
@@ -20,10 +23,10 @@ fn scheduler_of(frames: [Sample]) -> Scheduler {
 }
 
 // A copy allocates all that the original holds, apart from its lists' spare room.
-fn bytes_held(queue: Scheduler) -> Int {
-  var copies = List<Scheduler>()
+fn bytes_held<T: Copy + Owned>(value: T) -> Int {
+  var copies = List<T>()
   copies.reserve(1)
-  sim.bytes_allocated(() => copies.push(copy queue))
+  sim.bytes_allocated(() => copies.push(copy value))
 }
 
 test "a decoder takes 12 bytes for each soft bit" {
@@ -63,4 +66,71 @@ test "a stubborn frame doesn't grow, and the frames that pass it leave nothing b
 
   expect queue.give_up().size == 1
   expect bytes_held(queue) == 0
+}
+
+// It has listened for long enough to have all the room that it needs for soft bits.
+fn seasoned_receiver() -> Receiver {
+  var receiver = Receiver.new(layland_lushbaugh, [Kind.new(usual_sync_word, 8)])
+  receiver.feed(silence(2 * beacon("battery!").size))
+  receiver.end_pass()
+  receiver
+}
+
+test "listening allocates nothing, however long the pass or its pieces" {
+  var receiver = seasoned_receiver()
+  piece = List.filled(each(1, 100, 100_000), i8(-100))
+  allocated = sim.bytes_allocated(() => {
+    for _ in 0..100_000 / piece.size { receiver.feed(piece) }
+    receiver.end_pass()
+  })
+
+  expect allocated == 0
+}
+
+test "a receiver keeps no more than two of its longest beacons" {
+  var receiver = seasoned_receiver()
+  held = bytes_held(receiver)
+  for _ in 0..2000 {
+    receiver.feed([1])
+    expect bytes_held(receiver) - held <= 2 * 318
+  }
+}
+
+test "a receiver's frames allocate nothing while they wait and take turns" {
+  var receiver = seasoned_receiver()
+  for _ in 0..3 {
+    receiver.feed(beacon("battery!")[..64])
+    receiver.end_pass()
+  }
+
+  allocated = sim.bytes_allocated(() => {
+    for _ in 0..500 { _ = receiver.run(100) }
+  })
+
+  expect allocated == 0 and receiver.spent() == 50_000
+}
+
+test "a crowd of frames leaves nothing behind in a receiver, not even spare places" {
+  var crowded = seasoned_receiver(), quiet = seasoned_receiver()
+  one = beacon("battery!")
+  for _ in 0..500 { crowded.feed(one) }
+  crowded.end_pass()
+  reports = if each(true, false) { crowded.run(500 * 127) } else { crowded.give_up() }
+  expect reports.size == 500 and bytes_held(crowded) == bytes_held(quiet)
+
+  // A copy doesn't show spare places, but a receiver that had any would need less for a new frame.
+  expect sim.bytes_allocated(() => crowded.feed(one)) == sim.bytes_allocated(() => quiet.feed(one))
+}
+
+test "a stubborn frame doesn't keep a crowd's places in a receiver" {
+  var crowded = seasoned_receiver(), quiet = seasoned_receiver()
+  one = beacon("battery!")
+  crowded.feed(one[..64] + silence(254))
+  quiet.feed(one[..64] + silence(254))
+  for _ in 0..500 { crowded.feed(one) }
+  crowded.end_pass()
+  quiet.end_pass()
+  for _ in 0..600 { _ = crowded.run(127) }
+  expect crowded.unfinished().size == 1
+  expect bytes_held(crowded) <= bytes_held(quiet) + 4 * bytes_per_waiting_frame
 }

@@ -38,6 +38,9 @@ pub type Receiver {
 
   // Where each waiting frame came from, by id.
   origins: Map<Size, Origin> = Map(),
+
+  // The most frames that have waited at once since spare places were last freed.
+  most_waiting: Size = 0,
 }
 
 // Kinds are numbered from 0. It only fails if there are none.
@@ -98,10 +101,18 @@ fn Receiver.add_all(edit self, take frames: List<Found>) {
 
 // Completes the reports of frames that have left the queue, and forgets those frames.
 fn Receiver.see_off(edit self, take reports: List<Report>) -> List<ReceiverReport> {
+  @most_waiting = max(@most_waiting, @origins.size)
   var completed = List<ReceiverReport>()
   for report in take reports {
     origin = @origins.swap_remove(report.id) else never
     completed.push(with_origin(report, origin))
+  }
+
+  // Otherwise a crowd's places would be kept for good.
+  if 4 * @origins.size < @most_waiting {
+    @origins.shrink_to_fit()
+    @queue.shrink_to_fit()
+    @most_waiting = @origins.size
   }
 
   completed

@@ -249,6 +249,9 @@ pub fn Scheduler.give_up(edit self, min_steps: Size = 0) -> List<Report> {
   dropped
 }
 
+// Frees the queue's spare places.
+internal fn Scheduler.shrink_to_fit(edit self) { @waiting.shrink_to_fit() }
+
 fn goes_before(a: Job, b: Job) -> Bool {
   if a.is_in_first_turn() != b.is_in_first_turn() { return a.is_in_first_turn() }
   a.turn_end < b.turn_end or (a.turn_end == b.turn_end and a.id < b.id)
