@@ -16,7 +16,8 @@ test "a frame is cut out when its last soft bit arrives" {
   stream = silence(5) + beacon("battery!")
   expect finder.feed(stream[..322]) == []
   origin = Origin { kind: 0, position: 5, level: 32.0, is_upside_down: false, is_cut_short: false }
-  expect finder.feed(stream[322..]) == [Found { origin, soft: noiseless("battery!").soft }]
+  expect finder.feed(stream[322..])
+    == [Found { origin, code: layland_lushbaugh, soft: noiseless("battery!").soft }]
 }
 
 test "an upside-down frame is turned over, and -128 becomes 127" {
@@ -59,8 +60,13 @@ test "a frame that's cut short is filled with zeros, which don't count toward it
     is_cut_short: true,
   }
 
-  expect finder.end_pass()
-    == [Found { origin, soft: beacon("battery!", 9)[64..size] + silence(318 - size) }]
+  expect finder.end_pass() == [
+    Found {
+      origin,
+      code: layland_lushbaugh,
+      soft: beacon("battery!", 9)[64..size] + silence(318 - size),
+    },
+  ]
   expect finder.end_pass() == []
 }
 

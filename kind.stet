@@ -46,8 +46,12 @@ internal type Polarity = upright | upside_down
 internal fn Kind.polarity_of(self, soft: [i8]) -> Polarity? {
   require soft.size == @signs.size
 
+  claim if result is not none { soft.any(bit => bit != 0) }
+
   var sum = 0, squares = 0
   for at, bit in soft {
+    invariant squares == 0 or soft[..at].any(bit => bit != 0)
+
     sum += Int(@signs[at]) * bit
     squares += Int(bit) * bit
   }

@@ -127,3 +127,11 @@ test "a pass that's silent or stuck queues nothing" {
 }
 
 test "a receiver needs a kind" { expect Receiver.new(layland_lushbaugh, []) fails :no_kinds }
+
+test "each soft bit counts against the room, once for every kind" {
+  kinds = List.filled(each(1, 4), Kind.new(usual_sync_word, 8))
+  var receiver = Receiver.new(layland_lushbaugh, kinds)
+  receiver.feed(silence(100))
+  receiver.end_pass()
+  expect receiver.room() == (1 << 55) / kinds.size - 100
+}

@@ -250,7 +250,11 @@ pub fn Scheduler.give_up(edit self, min_steps: Size = 0) -> List<Report> {
 }
 
 // Frees the queue's spare places.
-internal fn Scheduler.shrink_to_fit(edit self) { @waiting.shrink_to_fit() }
+internal fn Scheduler.shrink_to_fit(edit self) {
+  claim identical(self, old self)
+
+  @waiting.shrink_to_fit()
+}
 
 fn goes_before(a: Job, b: Job) -> Bool {
   if a.is_in_first_turn() != b.is_in_first_turn() { return a.is_in_first_turn() }

@@ -37,6 +37,17 @@ fn main() {
   _ = scheduler.run(1000)
   _ = scheduler.unfinished()
   _ = scheduler.give_up()
+
+  var receiver = fano.Receiver.new(code, [fano.Kind.new(fano.usual_sync_word, 2)])
+  for piece in soft.chunks(10) {
+    if piece.size > receiver.room() or receiver.spent() > fano.max_steps - 1000 { break }
+    receiver.feed(piece)
+    _ = receiver.run(1000)
+  }
+
+  receiver.end_pass()
+  _ = receiver.unfinished()
+  _ = receiver.give_up()
 }
 END
 stet prove
