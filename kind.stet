@@ -7,8 +7,12 @@ type TelemetrySize = Int where 1 <= it <= 1_048_576
 type Percent = Int where 1 <= it <= 100
 
 // `signs` has 1 for each 1 in the sync word, and -1 for each 0, in the order that they're sent.
-pub type Kind { signs: List<i8>, internal readonly telemetry_size: TelemetrySize, percent: Percent }
-  where 16 <= signs.size <= 256
+pub type Kind {
+  internal readonly signs: List<i8>,
+  internal readonly telemetry_size: TelemetrySize,
+  percent: Percent,
+} where 16 <= signs.size <= 256
+  claim every sign in @signs { sign == 1 or sign == -1 }
 
 // Why a kind or a receiver was refused. Each number is the one that was given.
 pub type BadSetup = no_kinds | sync_word_size(Size) | telemetry_size(Int) | percent(Int)
@@ -26,6 +30,18 @@ BadSetup is Shown {
 
 // `percent` is how closely soft bits have to follow the sync word to start a frame.
 pub fn Kind.new(sync_word: [u8], telemetry_size: Int, percent: Int = 60) -> Kind fails BadSetup {
+  claim succeeds
+    == (2 <= sync_word.size <= 32 and 1 <= telemetry_size <= 1_048_576 and 1 <= percent <= 100)
+  claim if succeeds {
+    result.telemetry_size == telemetry_size and result.percent == percent
+  }
+
+  claim if succeeds {
+    result.signs.size == 8 * sync_word.size and every at in 0..result.signs.size {
+      result.signs[at] == if sync_word[at / 8] & (0x80 >> (at % 8)) == 0 { -1 } else { 1 }
+    }
+  }
+
   if not (2 <= sync_word.size <= 32) { fail :sync_word_size(sync_word.size) }
   Kind {
     signs: List.filled_by(8 * sync_word.size, at => {
@@ -46,10 +62,13 @@ internal type Polarity = upright | upside_down
 internal fn Kind.polarity_of(self, soft: [i8]) -> Polarity? {
   require soft.size == @signs.size
 
+  claim (result is not none) == @is_matched_by(soft)
+  claim if result is some(polarity) { (polarity is :upside_down) == (@correlation(soft) < 0) }
   claim if result is not none { soft.any(bit => bit != 0) }
 
   var sum = 0, squares = 0
   for at, bit in soft {
+    invariant sum == @correlation(soft[..at]) and squares == energy(soft[..at])
     invariant squares == 0 or soft[..at].any(bit => bit != 0)
 
     sum += Int(@signs[at]) * bit
@@ -59,3 +78,18 @@ internal fn Kind.polarity_of(self, soft: [i8]) -> Polarity? {
   if squares == 0 or 10_000 * sum * sum < @percent * @percent * soft.size * squares { return none }
   if sum < 0 { :upside_down } else { :upright }
 }
+
+// The claims above use these definitions, which are never compiled.
+
+internal spec fn Kind.is_matched_by(self, soft: [i8]) -> Bool {
+  (s, q) = (@correlation(soft), energy(soft))
+  q != 0 and 10_000 * s * s >= @percent * @percent * @signs.size * q
+}
+
+// The sum of the soft bits, with those negated where the sync word has a 0.
+internal spec fn Kind.correlation(self, soft: [i8]) -> Int {
+  range_list(0, soft.size)
+    .sum(at => if @signs.get(at) == -1 { -Int(soft[at]) } else { Int(soft[at]) })
+}
+
+spec fn energy(soft: [i8]) -> Int { soft.sum(bit => Int(bit) * Int(bit)) }
