@@ -4,9 +4,12 @@
 // bit has been heard, or the pass has ended. So frames are found in the order that they end, and
 // nothing has to be remembered but the latest soft bits.
 
+part proofs/finder
+
 import ./code { Code }
 import ./frame
 import ./kind { BadSetup, Kind }
+import ./pass { Frame, Pass }
 
 // The most soft bits that can be counted, if each counts once for every kind. It leaves room for
 // the ids of all the frames that they could give.
@@ -43,16 +46,27 @@ internal type Finder {
 
   // How many frames have been found. It takes no memory.
   internal readonly count: ProofOnly<Int> = proof_only(0),
+
+  // All of this pass. It takes no memory either.
+  internal readonly pass: ProofOnly<Pass>,
 } where kinds.size > 0
   claim @recent.size <= @position <= max_soft_bits / @kinds.size
   claim 0 <= @count <= (2 * @position - @recent.size) * @kinds.size
+  claim @pass.code == @code and identical(@pass.kinds, @kinds)
+  claim @pass.offset >= 0 and @pass.offset + @pass.soft.size == @position
+  claim every number in 0..@kinds.size { @pass.beacon_size(number) <= @longest }
+  claim min(@pass.soft.size, @longest) <= @recent.size <= min(@pass.soft.size, 2 * @longest)
+  claim @recent == @pass.soft[@pass.soft.size - @recent.size..]
 
 internal fn Finder.new(code: Code, kinds: [Kind]) -> Finder fails BadSetup {
   claim fails == kinds.is_empty()
   claim if succeeds { result.count == 0 }
+  claim if succeeds {
+    identical(result.pass, Pass { code, kinds, offset: 0, soft: [] })
+  }
 
   longest = kinds.map(kind => beacon_size(code, kind)).max() else fail :no_kinds
-  Finder { code, kinds, longest }
+  Finder { code, kinds, longest, pass: proof_only(Pass { code, kinds, offset: 0, soft: [] }) }
 }
 
 // How many more soft bits can be counted.
@@ -63,18 +77,31 @@ internal fn Finder.feed(edit self, soft: [i8]) -> List<Found> {
   require soft.size <= @room()
 
   claim @count == old @count + result.size
+  claim identical(@pass, (old @pass).followed_by(soft))
+  claim identical(plain(result), @pass.ending_between(old @pass.soft.size, @pass.soft.size))
 
+  spec before = @pass.soft.size
   var found = List<Found>()
   for at, bit in soft {
     invariant @position == old @position + at and @recent.size <= old @recent.size + at
     invariant found.size <= at * @kinds.size
+    invariant identical(@pass, (old @pass).followed_by(soft[..at]))
+    invariant min(@pass.soft.size, @longest) <= @recent.size <= min(@pass.soft.size, 2 * @longest)
+    invariant @recent == @pass.soft[@pass.soft.size - @recent.size..]
+    invariant identical(plain(found), @pass.ending_between(before, before + at))
 
     // Forgetting a beacon's worth at a time moves each soft bit just once.
     if @recent.size >= 2 * @longest { @recent.remove_range(0, @longest) }
     @recent.push(bit)
     @position += 1
+    proof pass.the_past_is_settled(@pass, [bit], before, before + at)
+    @pass = proof_only(@pass.followed_by([bit]))
     for number, kind in @kinds {
       invariant found.size <= at * @kinds.size + number
+      invariant identical(
+        plain(found),
+        @pass.ending_between(before, before + at) + @pass.ending_at(before + at + 1, number),
+      )
 
       start = @recent.size - beacon_size(@code, kind)
       if start >= 0 and @frame_at(number, start) is some(ended) { found.push(ended) }
@@ -89,27 +116,33 @@ internal fn Finder.feed(edit self, soft: [i8]) -> List<Found> {
 // would have ended. What's fed next is a new pass.
 internal fn Finder.end_pass(edit self) -> List<Found> {
   claim @count == old @count + result.size
+  claim identical(@pass, (old @pass).next())
+  claim identical(plain(result), (old @pass).cut_short())
 
+  spec forgotten = @pass.soft.size - @recent.size
   var found = List<Found>()
   for number, kind in @kinds {
     invariant found.size <= number * @recent.size
-    invariant every each in found { each.origin.kind < @kinds.size }
+    invariant are_cut_short_before(found, @pass, number, 0)
 
     first = max(@recent.size - beacon_size(@code, kind) + 1, 0)
     for start in first..@recent.size - kind.sync_size() + 1 {
       invariant found.size <= number * @recent.size + min(start, @recent.size)
-      invariant every each in found { each.origin.kind < @kinds.size }
+      invariant are_cut_short_before(found, @pass, number, forgotten + start)
 
       if @frame_at(number, start) is some(cut_short) { found.push(cut_short) }
     }
   }
 
+  spec unsorted = found
   found.sort_by(each => {
     (each.origin.position + beacon_size(@code, @kinds[each.origin.kind]), each.origin.kind)
   })
 
+  proof sorting_gives_the_cut_short(unsorted, found, @pass)
   @recent.clear()
   @count = proof_only(@count + found.size)
+  @pass = proof_only(@pass.next())
   found
 }
 
@@ -117,6 +150,14 @@ internal fn Finder.end_pass(edit self) -> List<Found> {
 // of its soft bits that haven't been heard are 0.
 fn Finder.frame_at(self, number: Size, start: Size) -> Found? {
   require number < @kinds.size, start + @kinds[number].sync_size() <= @recent.size
+
+  spec expected = @pass.frame_at(number, @pass.soft.size - @recent.size + start)
+
+  claim if result is some(found) {
+    identical(some(found.plain()), expected)
+  } else {
+    expected is none
+  }
 
   claim if result is some(found) { found.origin.kind == number }
 
@@ -146,6 +187,8 @@ fn beacon_size(code: Code, kind: Kind) -> Size {
 fn level_of(soft: [i8]) -> Level {
   proved require soft.any(bit => bit != 0)
 
+  claim identical(result, pass.mean_level(soft))
+
   (total, count) = (soft.sum(bit => Int(bit).abs()), soft.count(bit => bit != 0))
   prove 1 <= count <= total <= 128 * count
   F64(total) / F64(count)
@@ -154,3 +197,19 @@ fn level_of(soft: [i8]) -> Level {
 fn negated(bit: i8) -> i8 {
   if bit == -128 { 127 } else { -bit }
 }
+
+// The claims above use these definitions, which are never compiled.
+
+internal spec fn Found.plain(self) -> Frame {
+  Frame {
+    kind: @origin.kind,
+    position: @origin.position,
+    level: @origin.level,
+    is_upside_down: @origin.is_upside_down,
+    is_cut_short: @origin.is_cut_short,
+    code: @code,
+    soft: @soft,
+  }
+}
+
+internal spec fn plain(found: [Found]) -> [Frame] { found.map(each => each.plain()) }

@@ -1,0 +1,218 @@
+// The frames that a pass holds, said as plainly as possible. It keeps every soft bit, and looks at
+// every place that a frame could end. It's only for proofs, and finder.stet is proved to follow it,
+// so keep the two independent.
+
+import ./code { Code }
+import ./frame
+import ./kind { Kind }
+
+// `offset` counts the soft bits of earlier passes.
+internal spec data Pass { code: Code, kinds: List<Kind>, offset: Int, soft: List<i8> }
+
+// A frame as it should be queued. `soft` is what's decoded.
+internal spec data Frame {
+  kind: Int,
+  position: Int,
+  level: F64,
+  is_upside_down: Bool,
+  is_cut_short: Bool,
+  code: Code,
+  soft: List<i8>,
+}
+
+internal spec fn Pass.followed_by(self, soft: [i8]) -> Pass { Pass { ..self, soft: @soft + soft } }
+
+internal spec fn Pass.next(self) -> Pass { Pass { ..self, offset: @offset + @soft.size, soft: [] } }
+
+// The frames that end after the pass's first `from` soft bits, and within its first `to`. They're
+// in the order that they end, and a tie goes to the lower kind.
+internal spec fn Pass.ending_between(self, from: Int, to: Int) -> [Frame] {
+  decreases max(to - from, 0)
+
+  if to <= from { [] } else { @ending_between(from, to - 1) + @ending_at(to, @kinds.size) }
+}
+
+// The frames that end here, among the first `count` kinds.
+internal spec fn Pass.ending_at(self, end: Int, count: Int) -> [Frame] {
+  if not (0 < count <= @kinds.size) { return [] }
+  kind = count - 1
+  match @frame_at(kind, end - @beacon_size(kind)) {
+    some(ended) => @ending_at(end, kind) + [ended]
+    none => @ending_at(end, kind)
+  }
+}
+
+// The frames that would have ended later, if the stream had gone on.
+internal spec fn Pass.cut_short(self) -> [Frame] { @ending_between(@soft.size, @horizon()) }
+
+// No frame whose sync word has been heard ends after this.
+internal spec fn Pass.horizon(self) -> Int {
+  @soft.size + range_list(0, @kinds.size).sum(kind => @beacon_size(kind))
+}
+
+// How many soft bits there are in this kind's sync word and frame.
+internal spec fn Pass.beacon_size(self, kind: Int) -> Int {
+  if not (0 <= kind < @kinds.size) { return 0 }
+  @kinds[kind].signs.size + frame.frame_size(@code, @kinds[kind].telemetry_size)
+}
+
+// The frame of this kind whose sync word starts here, if that's all within the pass and matches.
+internal spec fn Pass.frame_at(self, kind: Int, start: Int) -> Frame? {
+  if not (0 <= kind < @kinds.size and 0 <= start <= @soft.size - @kinds[kind].signs.size) {
+    return none
+  }
+
+  size = @beacon_size(kind)
+  heard = @soft[start..min(start + size, @soft.size)]
+  frame_of(@code, @kinds[kind], kind, @offset + start, heard, size - heard.size)
+}
+
+// The frame that a beacon gives, if this much of it was heard and its last soft bits are missing.
+internal spec fn frame_of(
+  code: Code,
+  kind: Kind,
+  number: Int,
+  position: Int,
+  heard: [i8],
+  missing: Int,
+) -> Frame? {
+  opaque
+  word_size = kind.signs.size
+  if heard.size < word_size or not kind.is_matched_by(heard[..word_size]) { return none }
+
+  is_upside_down = kind.correlation(heard[..word_size]) < 0
+  turned_over = heard[word_size..].map(bit => i8(min(-Int(bit), 127)))
+  Frame {
+    kind: number,
+    position,
+    level: mean_level(heard),
+    is_upside_down,
+    is_cut_short: missing > 0,
+    code,
+    soft: (if is_upside_down { turned_over } else { heard[word_size..] })
+      + range_list(0, missing).map(_ => i8(0)),
+  }
+}
+
+// The mean absolute value of the nonzero soft bits.
+internal spec fn mean_level(heard: [i8]) -> F64 {
+  if heard.size > 1 << 48 { return 0.0 }  // No beacon is this long, but its sum has to fit an Int.
+  nonzero = heard.filter(bit => bit != 0)
+  F64(nonzero.sum(bit => max(Int(bit), -Int(bit)))) / F64(nonzero.size)
+}
+
+// The rest is for the proofs, and isn't part of what a receiver promises.
+
+internal spec fn Pass.end_of(self, found: Frame) -> Int {
+  found.position - @offset + @beacon_size(found.kind)
+}
+
+// Whether this frame is one that the pass holds.
+internal spec fn Pass.holds(self, found: Frame) -> Bool {
+  identical(@frame_at(found.kind, found.position - @offset), some(found))
+}
+
+internal spec fn Pass.goes_before(self, a: Frame, b: Frame) -> Bool {
+  @end_of(a) < @end_of(b) or (@end_of(a) == @end_of(b) and a.kind < b.kind)
+}
+
+internal proof fn a_frame_knows_its_place(pass: Pass, kind: Int, start: Int) {
+  claim if pass.frame_at(kind, start) is some(found) {
+    found.kind == kind and found.position == pass.offset + start
+  }
+}
+
+proof fn an_end_is_settled(pass: Pass, more: [i8], end: Int, count: Int) {
+  require end <= pass.soft.size
+
+  claim identical(pass.followed_by(more).ending_at(end, count), pass.ending_at(end, count))
+
+  if count > 0 { an_end_is_settled(pass, more, end, count - 1) }
+}
+
+// What's heard later makes no difference to the frames that have ended.
+internal proof fn the_past_is_settled(pass: Pass, more: [i8], from: Int, to: Int) {
+  require to <= pass.soft.size
+
+  claim identical(pass.followed_by(more).ending_between(from, to), pass.ending_between(from, to))
+  decreases max(to - from, 0)
+
+  if to > from {
+    the_past_is_settled(pass, more, from, to - 1)
+    an_end_is_settled(pass, more, to, pass.kinds.size)
+  }
+}
+
+internal proof fn stretches_add_up(pass: Pass, from: Int, middle: Int, to: Int) {
+  require from <= middle <= to
+
+  claim identical(
+    pass.ending_between(from, middle) + pass.ending_between(middle, to),
+    pass.ending_between(from, to),
+  )
+  decreases to - middle
+
+  if to > middle { stretches_add_up(pass, from, middle, to - 1) }
+}
+
+proof fn an_end_lists_its_frames(pass: Pass, end: Int, count: Int) {
+  require 0 <= count <= pass.kinds.size
+
+  spec listed = pass.ending_at(end, count)
+
+  claim every found in listed {
+    pass.holds(found) and pass.end_of(found) == end and found.kind < count
+  }
+
+  claim every j in 0..listed.size {
+    every i in 0..j { listed[i].kind < listed[j].kind }
+  }
+
+  claim every kind in 0..count {
+    if pass.frame_at(kind, end - pass.beacon_size(kind)) is some(found) {
+      any each in listed { identical(each, found) }
+    }
+  }
+
+  if count > 0 {
+    an_end_lists_its_frames(pass, end, count - 1)
+    a_frame_knows_its_place(pass, count - 1, end - pass.beacon_size(count - 1))
+  }
+}
+
+internal proof fn a_stretch_is_in_order(pass: Pass, from: Int, to: Int) {
+  spec listed = pass.ending_between(from, to)
+
+  claim every found in listed { pass.holds(found) and from < pass.end_of(found) <= to }
+  claim listed.strictly_sorted((a, b) => pass.goes_before(a, b))
+
+  decreases max(to - from, 0)
+
+  if to > from {
+    a_stretch_is_in_order(pass, from, to - 1)
+    an_end_lists_its_frames(pass, to, pass.kinds.size)
+  }
+}
+
+internal proof fn a_stretch_has_every_frame(pass: Pass, from: Int, to: Int, found: Frame) {
+  require pass.holds(found), from < pass.end_of(found) <= to
+
+  claim any each in pass.ending_between(from, to) { identical(each, found) }
+  decreases to - from
+
+  if pass.end_of(found) < to {
+    a_stretch_has_every_frame(pass, from, to - 1, found)
+  } else {
+    an_end_lists_its_frames(pass, to, pass.kinds.size)
+  }
+}
+
+internal proof fn every_frame_ends_by_the_horizon(pass: Pass, found: Frame) {
+  require pass.holds(found)
+
+  claim 0 < pass.end_of(found) <= pass.horizon()
+
+  sizes = range_list(0, pass.kinds.size).map(kind => pass.beacon_size(kind))
+  prove every size in sizes { size >= 0 }
+  prove sizes[found.kind] <= sizes.sum()
+}

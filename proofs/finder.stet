@@ -1,0 +1,76 @@
+// Why sorting what's left at the end of a pass gives the frames that it cuts short.
+
+part of finder
+
+// Whether these are just the frames that are cut short, among the kinds before `number` and that
+// kind's frames before `start`. Each is there once.
+spec fn are_cut_short_before(found: [Found], heard: Pass, number: Int, start: Int) -> Bool {
+  (every each in found {
+    heard.holds(each.plain())
+      and 0 <= each.origin.kind < heard.kinds.size
+      and heard.end_of(each.plain()) > heard.soft.size
+      and is_before(each.origin.kind, each.origin.position - heard.offset, number, start)
+  })
+    and (every j in 0..found.size {
+      every i in 0..j {
+        is_before(
+          found[i].origin.kind,
+          found[i].origin.position,
+          found[j].origin.kind,
+          found[j].origin.position,
+        )
+      }
+    })
+    and every kind in 0..heard.kinds.size {
+      every at in 0..heard.soft.size {
+        if is_before(kind, at, number, start)
+            and at + heard.beacon_size(kind) > heard.soft.size
+            and heard.frame_at(kind, at) is not none {
+          any each in found {
+            each.origin.kind == kind and each.origin.position == heard.offset + at
+          }
+        }
+      }
+    }
+}
+
+spec fn is_before(kind: Int, start: Int, other_kind: Int, other_start: Int) -> Bool {
+  kind < other_kind or (kind == other_kind and start < other_start)
+}
+
+proof fn sorting_gives_the_cut_short(unsorted: [Found], found: [Found], heard: Pass) {
+  require are_cut_short_before(unsorted, heard, heard.kinds.size, 0),
+    is_permutation(found, unsorted)
+  require every j in 0..found.size {
+    every i in 0..j { not heard.goes_before(found[j].plain(), found[i].plain()) }
+  }
+
+  claim identical(plain(found), heard.cut_short())
+
+  (from, to) = (heard.soft.size, heard.horizon())
+  pass.a_stretch_is_in_order(heard, from, to)
+  prove every j in 0..found.size {
+    every i in 0..j {
+      found[i].origin.kind != found[j].origin.kind
+        or found[i].origin.position != found[j].origin.position
+    }
+  }
+
+  prove plain(found).strictly_sorted((a, b) => heard.goes_before(a, b))
+  prove every each in found {
+    any listed in heard.cut_short() { identical(listed, each.plain()) }
+  } by {
+    pass.every_frame_ends_by_the_horizon(heard, each.plain())
+    pass.a_stretch_has_every_frame(heard, from, to, each.plain())
+  }
+
+  prove every listed in heard.cut_short() {
+    any each in found { identical(listed, each.plain()) }
+  } by {
+    prove any each in unsorted {
+      each.origin.kind == listed.kind and each.origin.position == listed.position
+    }
+  }
+
+  same_members_sorted(plain(found), heard.cut_short(), (a, b) => heard.goes_before(a, b))
+}
