@@ -213,3 +213,13 @@ internal spec fn Found.plain(self) -> Frame {
 }
 
 internal spec fn plain(found: [Found]) -> [Frame] { found.map(each => each.plain()) }
+
+// Whether this is where the frame with this id came from.
+internal spec fn Origin.is_true(self, id: Int, frames: [Frame]) -> Bool {
+  0 <= id < frames.size
+    and @kind == frames[id].kind
+    and @position == frames[id].position
+    and identical(F64(@level), frames[id].level)
+    and @is_upside_down == frames[id].is_upside_down
+    and @is_cut_short == frames[id].is_cut_short
+}
