@@ -8,7 +8,9 @@ must terminate
 
 import ./decoder { Decoder }
 import ./fano
-import ./rota
+import ./pass { Frame, Pass }
+import ./receiver { Receiver, with_frames, without_origins }
+import ./rota { Rota }
 import ./scheduler { Report, Scheduler, progress }
 import ./search
 
@@ -94,4 +96,115 @@ proof fn true_reports_are_unique(a: [Report], b: [Report], starts: [Decoder]) {
   require every report in b { report.is_true(starts) }
 
   claim a == b
+}
+
+// However a stream is cut into pieces, a receiver queues the same frames with the same ids, and has
+// the same pass and the same plan for later calls to follow.
+pub fn cutting_a_stream_makes_no_difference(
+  station: Receiver,
+  soft: [i8],
+  piece_sizes: [Size],
+) -> ProofOnly<Bool> {
+  proved require piece_sizes.sum() == soft.size, soft.size <= station.room()
+
+  claim result
+
+  spec heard = station.finder.pass
+  spec before = heard.soft.size
+  var in_pieces = copy station, fed: Size = 0
+  for at, size in piece_sizes {
+    invariant fed == piece_sizes[..at].sum() and fed <= soft.size
+    invariant in_pieces.room() == station.room() - fed
+    invariant identical(in_pieces.finder.pass, heard.followed_by(soft[..fed]))
+    invariant in_pieces.spacing == station.spacing
+      and in_pieces.queue.steps_per_bit == station.queue.steps_per_bit
+    invariant in_pieces.has_queued_since(
+      station,
+      in_pieces.finder.pass.ending_between(before, before + fed),
+    )
+
+    spec earlier = in_pieces
+    in_pieces.feed(soft[fed..fed + size])
+    spec later = in_pieces.finder.pass
+    proof pass.the_past_is_settled(earlier.finder.pass, soft[fed..fed + size], before, before + fed)
+    proof pass.stretches_add_up(later, before, before + fed, before + fed + size)
+    proof queueings_add_up(
+      station,
+      earlier,
+      in_pieces,
+      later.ending_between(before, before + fed),
+      later.ending_between(before + fed, before + fed + size),
+    )
+    fed += size
+  }
+
+  var whole = copy station
+  whole.feed(soft)
+  prove identical(in_pieces.frames, whole.frames)
+  prove identical(in_pieces.queue.starts, whole.queue.starts)
+  proof_only(
+    identical(in_pieces.frames, whole.frames)
+      and identical(in_pieces.finder.pass, whole.finder.pass)
+      and identical(in_pieces.queue.plan, whole.queue.plan)
+      and identical(in_pieces.queue.starts, whole.queue.starts)
+  )
+}
+
+proof fn queueings_add_up(a: Receiver, b: Receiver, c: Receiver, first: [Frame], second: [Frame]) {
+  require b.has_queued_since(a, first), c.has_queued_since(b, second)
+  require b.queue.steps_per_bit == c.queue.steps_per_bit
+
+  claim c.has_queued_since(a, first + second)
+
+  (first_starts, second_starts) =
+    (b.queue.starts[a.queue.next_id..], c.queue.starts[b.queue.next_id..])
+  prove identical(c.queue.starts[a.queue.next_id..], first_starts + second_starts)
+  plans_add_up(a.queue.plan, first_starts, first, second_starts, second, c.queue.steps_per_bit)
+}
+
+proof fn plans_add_up(
+  plan: Rota,
+  first_starts: [Decoder],
+  first: [Frame],
+  second_starts: [Decoder],
+  second: [Frame],
+  steps_per_bit: Int,
+) {
+  require first_starts.size == first.size, second_starts.size == second.size
+
+  claim identical(
+    with_frames(plan, first_starts + second_starts, first + second, steps_per_bit),
+    with_frames(
+      with_frames(plan, first_starts, first, steps_per_bit),
+      second_starts,
+      second,
+      steps_per_bit,
+    ),
+  )
+
+  last = second.size - 1
+  if last >= 0 {
+    plans_add_up(plan, first_starts, first, second_starts[..last], second[..last], steps_per_bit)
+  }
+}
+
+// Between them, `feed` and `end_pass` give one frame for each match in a pass, and no others. So
+// no match hides another, however they overlap.
+pub proof fn each_match_gives_one_frame(heard: Pass, kind: Int, start: Int) {
+  spec queued = heard.ending_between(0, heard.soft.size) + heard.cut_short()
+  spec is_match = 0 <= kind < heard.kinds.size
+    and 0 <= start <= heard.soft.size - heard.kinds[kind].signs.size
+    and heard.kinds[kind].is_matched_by(heard.soft[start..start + heard.kinds[kind].signs.size])
+
+  claim queued.count(each => each.kind == kind and each.position == heard.offset + start)
+    == Int(is_match)
+
+  pass.stretches_add_up(heard, 0, heard.soft.size, heard.horizon())
+  pass.a_stretch_is_in_order(heard, 0, heard.horizon())
+  pass.a_frame_knows_its_place(heard, kind, start)
+  prove is_match == (heard.frame_at(kind, start) is not none)
+  if heard.frame_at(kind, start) is some(found) {
+    pass.every_frame_ends_by_the_horizon(heard, found)
+    pass.a_stretch_has_every_frame(heard, 0, heard.horizon(), found)
+  }
 }
