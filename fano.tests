@@ -1,5 +1,5 @@
 import random
-import ./samples { Sample, dump, heard, noiseless, silent, usual_metric }
+import ./samples { Sample, bits_of, dump, heard, noiseless, silent, usual_metric }
 
 // Gives each report's id, outcome and steps.
 fn decode_samples(frames: [Sample], budget: Size) -> List<(Size, Outcome, Int)> {
@@ -145,4 +145,25 @@ test "each frame ends up as it would alone, and the budget is kept" (seed: u32, 
     alone.run(report.effort.steps)
     expect report.outcome == alone.outcome() and report.effort == alone.effort()
   }
+}
+
+// The beacons have gaps of noise between them, and every other one is upside down.
+test "a receiver recovers faint frames, wherever they start and whatever their level" {
+  var rng = random.new(6)
+  amplitude = each(2.0, 8.0, 32.0, 100.0)
+  link = Channel.new(amplitude, amplitude * 0.7)  // That's 3.1 dB.
+  var station = Receiver.new(layland_lushbaugh, [Kind.new(usual_sync_word, 16)])
+  var sent = List<(Size, Outcome)>(), fed = 0
+  for number in 0..200 {
+    telemetry = rng.bytes(16)
+    gap = link.transmit(List.filled_by(rng.below(50), _ => rng.below(2) == 0), edit rng)
+    bits = bits_of(usual_sync_word) + encode(layland_lushbaugh, telemetry)
+    station.feed(gap + link.transmit(bits.map(bit => bit == (number % 2 == 0)), edit rng))
+    sent.push((fed + gap.size, :released(telemetry)))
+    fed += gap.size + bits.size
+  }
+
+  reports = station.run(1_000_000)
+  expect reports.all(report => sent.has((report.position, report.outcome)))
+  expect reports.size >= 198
 }
