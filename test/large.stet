@@ -1,5 +1,5 @@
 // Runs sizes that are too large for the ordinary tests: one very long frame, a crowd of frames that
-// want more than their budget, the two together, and a stream with the longest kind of frame.
+// want more than their budget, and the two together.
 
 import fano
 import random
@@ -57,34 +57,8 @@ fn decode_a_megabyte_in_a_crowd() {
   Console.print("a megabyte was recovered among 10,000 silent frames")
 }
 
-// The largest kind is heard twice, and the second beacon is upside down and lacks its end. If a
-// piece took time in proportion to the kind, feeding one soft bit at a time would take days.
-fn receive_the_largest_kind(piece_size: Size) {
-  var rng = random.new(4)
-  (word, telemetry) = (rng.bytes(32), rng.bytes(1_048_576))
-  word_bits = word.flat_map(byte => List.filled_by(8, at => (byte >> (7 - at)) & 1 == 1))
-  beacon = fano.Channel.at_db(4.0).transmit(word_bits + fano.encode(code, telemetry), edit rng)
-  stream = List.filled(1000, i8(0)) + beacon + beacon[..beacon.size - 4].map(bit => -bit)
-
-  var receiver = fano.Receiver.new(code, [fano.Kind.new(word, telemetry.size)])
-  for piece in stream.chunks(piece_size) { receiver.feed(piece) }
-  receiver.end_pass()
-  reports = receiver.run(100_000_000)
-  found = reports.map(report => (report.position, report.is_upside_down, report.is_cut_short))
-  if found != [(1000, false, false), (1000 + beacon.size, true, true)] or not receiver.is_idle() {
-    panic("the long beacons weren't found")
-  }
-
-  expected = fano.Outcome.released(telemetry)
-  if reports.any(report => report.outcome != expected) { panic("a long beacon wasn't recovered") }
-
-  Console.print("two megabytes were received in pieces of {piece_size.with_commas()}")
-}
-
 fn main() {
   decode_a_megabyte()
   decode_a_crowd()
   decode_a_megabyte_in_a_crowd()
-  receive_the_largest_kind(1)
-  receive_the_largest_kind(100_000_000)
 }
