@@ -1,5 +1,5 @@
 # fano
-A Fano decoder for very long convolutional codes, which shares a limited work budget among faint satellite frames. It follows one promising path through the code's tree, and backs up or lowers its threshold when the evidence turns against it. Stubborn frames are paused so that easy ones finish first, and each is reported with the effort that it took.
+A Fano decoder for very long convolutional codes, which shares a limited work budget among faint satellite frames. It follows one promising path through the code's tree, and backs up or lowers its threshold when the evidence turns against it. Stubborn frames are paused so that easy ones finish first, and each is reported with the effort that it took. It takes frames that you've cut out, or finds them in a pass's stream.
 
 Add it to a program with `stet add PATH/TO/THIS/FOLDER radio/fano`. Then:
 
@@ -27,6 +27,58 @@ Add it to a program with `stet add PATH/TO/THIS/FOLDER radio/fano`. Then:
 
 demo/main.stet decodes a whole pass with two budgets. Build it with `stet build demo/main.stet -o tmp/demo`, and run tmp/demo.
 
+## Decoding a pass from its stream
+A `Receiver` finds each frame by its sync word, turns it the right way up and measures its level. Here the stream is simulated, and arrives 100 soft bits at a time.
+
+    import radio/fano
+    import random
+
+    // A beacon sends its sync word uncoded, highest bit first, and then its frame.
+    fn beacon(telemetry: Str) -> List<Bool> {
+      word = fano.usual_sync_word.flat_map(byte => List.filled_by(8, at => byte & (0x80 >> at) != 0))
+      word + fano.encode(fano.layland_lushbaugh, telemetry)
+    }
+
+    fn print_reports(reports: [fano.ReceiverReport]) {
+      for report in reports {
+        result = match report.outcome {
+          :released(telemetry) => telemetry.utf8_lossy()
+          :bad_checksum => "bad checksum"
+          :unfinished => "unfinished"
+        }
+
+        Console.print("at {report.position}, level {report.level.to_fixed(1)}: {result}")
+      }
+    }
+
+    fn main() {
+      var rng = random.new(1)
+      loud = fano.Channel.new(32.0, 20.0).transmit(beacon("battery!"), edit rng)
+      quiet = fano.Channel.new(8.0, 5.0).transmit(beacon("panel -3"), edit rng)
+      stream = List.filled(5, i8(0)) + loud + quiet.map(bit => -bit)
+
+      kind = fano.Kind.new(fano.usual_sync_word, 8)
+      var receiver = fano.Receiver.new(fano.layland_lushbaugh, [kind])
+      for piece in stream.chunks(100) {
+        receiver.feed(piece)
+        print_reports(receiver.run(1000))
+        print_reports(receiver.give_up(100_000))  // False frames would wait forever.
+      }
+
+      receiver.end_pass()
+      print_reports(receiver.run(100_000))
+      print_reports(receiver.give_up())
+    }
+
+It prints:
+
+    at 5, level 33.1: battery!
+    at 323, level 7.9: panel -3
+
+**The limit.** A faint sync word can be missed, and then its frame is never queued. A short or repetitive word, a low percent, or kinds that share a word give false frames, which hold memory and take turns until you give up on them.
+
+In simulations at 60 percent, the usual word was missed about once in 90 times at 0.5 dB, once in 250 at 1 dB, and never in 10,000 at 2 dB. It matched falsely about once in 6 million soft bits of noise, and once in 2 million of clean random bits. Its first four bytes matched noise once in 4,500, and its first two once in 90. A false frame is as large as a real one, and a frame's own bits can match too. So give a kind with a megabyte of telemetry a longer word, or each of its beacons may start several false frames of 200 MB.
+
 ## The calls
 | Call | What it does |
 |-|-|
@@ -37,14 +89,21 @@ demo/main.stet decodes a whole pass with two budgets. Build it with `stet build 
 | `decode_all(code, metric, frames, budget)` | Decodes a batch, and gives one `Report` for each frame. Finished frames come first, in the order that they finished, and then the unfinished ones, in order of their ids. If any frame has an impossible size, the whole call fails. |
 | `Scheduler.new(steps_per_bit = 4)` | For frames that keep arriving. `add(code, metric, soft)` queues one, and `run(budget)` returns those that finish. The rest stay paused, where `unfinished()` lists them and `give_up(min_steps = 0)` drops them. `spent` is the total of steps, and `next_id` is how many frames were added. |
 | `Decoder.new(code, metric, soft)` | One frame by itself, with `run(limit)`, `outcome()` and `effort()`. |
+| `Kind.new(sync_word, telemetry_size, percent = 60)` | A kind of frame to listen for. It has a sync word of 2 to 32 bytes, such as `usual_sync_word`, 1 to 1,048,576 bytes of telemetry, and a match of 1 to 100 percent. Anything else fails with `BadSetup`. |
+| `Receiver.new(code, kinds, spacing = 4, steps_per_bit = 4)` | For a stream. Kinds are numbered from 0, and having none fails with `BadSetup`. `feed(soft)` hears a piece of any size, and `end_pass()` ends the pass. Neither takes a step. `run`, `unfinished`, `give_up` and `is_idle` are as a Scheduler's, with one budget for all kinds, and the counts are `spent()` and `next_id()`. Beside its id, outcome and effort, a `ReceiverReport` has its frame's `kind`, `position`, `level`, `is_upside_down` and `is_cut_short`. |
 
-- **A frame** is the telemetry, its big-endian CRC-32, and a tail of zeros that's one shorter than the constraint length. Bytes go highest bit first. Finding where a frame starts is up to the caller. A frame with no telemetry can't be decoded: `encode` and `frame_size` answer for one, but under every code its size is refused with `BadFrameSize`, like any other impossible size.
+- **A frame** is the telemetry, its big-endian CRC-32, and a tail of zeros that's one shorter than the constraint length. Bytes go highest bit first. Only a Receiver finds where a frame starts. A frame with no telemetry can't be decoded: `encode` and `frame_size` answer for one, but under every code its size is refused with `BadFrameSize`, like any other impossible size.
 - **A soft bit** is an i8: positive for a 1, negative for a 0, and larger the surer it is. Use 0 for one that was lost. 127, -127 and -128 mean that the receiver saturated, and stand for any louder level too.
 - **A metric** has to be built for about the channel that its frames were heard on. With `Channel.at_db(-6.0)`'s, or with soft bits an eighth of the amplitude that it expects, even a frame with no errors may never finish.
 - **A step** is one move: forward a bit, back a bit, or lowering the threshold. A clean frame takes one for each bit. Setting a frame up and testing its checksum take time in proportion to its length, and aren't charged to the budget.
 - **A budget**, or a Decoder's limit, is a `Size`, from 0 to 2^56. For no limit, pass `Size.largest()`. A number outside that range, such as `max_steps`, either won't compile or panics.
 - **A turn** is `steps_per_bit` steps for each bit of the frame, and a frame is in its first turn until it has had that many. While any waiting frame is in its first turn, every step goes to such a frame, even if another is partway through a later turn, which it resumes afterwards. Among frames in their first turn, or among the rest if there are none, a step goes to the one that will have had the fewest by the end of its turn, and a tie goes to the one that was added first. So short frames have their first turns before long ones.
 - **First turns need room.** A budget that's too small for the first turns of the frames that arrive can leave others waiting. A long frame of noise gets its whole first turn before a short faint frame has a second, and a long frame's first turn waits for those of shorter frames.
+- **A match** is any N soft bits in a row, for a sync word of N bits, where Q isn't 0 and 10,000 × S² is at least percent² × N × Q. S is their sum, with those negated where the word has a 0, and Q is the sum of their squares. Every match starts a frame, even inside another. If S is negative, the frame is upside down, and its soft bits are negated for decoding, with -128 becoming 127.
+- **A level** is the mean absolute value of a frame's nonzero soft bits as they were heard, sync word included. The frame is decoded with the metric for that amplitude, and noise of 0.8 times that.
+- **A position** counts the soft bits that were fed before a frame's sync word, in all passes.
+- **A Receiver queues a frame** once its last soft bit is fed. Ids count from 0 in the order that frames end, and a tie goes to the lower kind.
+- **Ending a pass** queues each frame whose sync word matched but whose end wasn't heard. It's cut short, with 0 for its missing soft bits, and takes its id as if the stream had gone on. Waiting frames stay, and no sync word or frame spans two passes.
 
 ## What to expect
 bench/main.stet gave these for 1,000 frames of 64 bytes at each strength, with up to a million steps each. None was released wrongly.
@@ -56,8 +115,10 @@ bench/main.stet gave these for 1,000 frames of 64 bytes at each strength, with u
 
 A step took about 9 ns on one core of a Xeon. A waiting frame holds 12 bytes for each soft bit, so a frame with a megabyte of telemetry holds about 200 MB. Its place in the queue takes up to 160 bytes more, and the queue may keep spare places.
 
+Feeding a Receiver took about 30 ns a soft bit for each kind, or up to 50 ns in pieces of one soft bit, however long the kind was. Queueing a short frame took about 20 µs more. Apart from its waiting frames, a Receiver keeps at most two of its longest beacons, at a byte for each soft bit, in a list that may have as much again to spare. It frees its queue's spare places as frames leave.
+
 ## What's proved
-**Every call returns.** Nothing in the package panics or loops forever, on any arguments that fit their types. That stops at running out of memory, and at two limits on counting, which are checked on every call (see below).
+**Every call returns.** Nothing in the package panics or loops forever, on any arguments that fit their types. That stops at running out of memory, and at the limits on counting, which are checked on every call (see below).
 
 **Pauses**
 - However a Decoder's steps are divided up by pauses, it ends in exactly the state that it would have reached straight through, so its outcome and effort are the same.
@@ -76,6 +137,13 @@ A step took about 9 ns on one core of a Xeon. A waiting frame holds 12 bytes for
 - Soft bits are refused exactly when their number isn't the `frame_size` of one or more bytes of telemetry, and a refused frame leaves a Scheduler as it was.
 - Released telemetry is never empty.
 
+**A Receiver**
+- A kind is refused exactly when it's outside the limits above, and a Receiver exactly when it has no kinds.
+- `feed` and `end_pass` queue just the frames that the rules above give, in that order, and take no steps. pass.stet has those rules. Each match in a pass gives exactly one frame by the end of that pass, and nothing else gives one.
+- However a stream is cut into pieces, the same frames are queued, with the same ids and the same turns ahead of them.
+- Each report has its own frame's kind, position and level, and says truly whether it was upside down or cut short. It has the outcome and effort that the frame reaches in a Decoder by itself, with the metric for its level.
+- Its `run`, `unfinished` and `give_up` follow rota.stet as a Scheduler's do. So they keep the budget, give out the same turns however it's split, and report each frame once, with telemetry only if its checksum is valid.
+
 **Memory**
 - Running a Decoder allocates no memory, and nor does a frame's turn in a Scheduler. The queue's work between turns is only tested.
 
@@ -83,10 +151,11 @@ proved.stet has the claims that compare several calls.
 
 ## What's checked on every call
 - A finished frame's CRC-32. A wrong path through noise can still match by chance, about once in 2^32, and a CRC is no defense against forgery. One plain pattern always matches: all ones, as the four bytes `ff ff ff ff`. With some short codes, a stuck receiver can give that.
-- That the counts have room. `run` requires that a Decoder's steps, or a Scheduler's `spent`, plus the new budget come to at most `max_steps`, which is 2^61. `add` requires that `next_id` is below 2^56. Otherwise the call panics before it changes anything. Either would take centuries of work to reach, and `decode_all` never does. If your program has a `must` line about panics, it has to prove these, so test them before a call in a loop.
+- That the counts have room. `run` requires that a Decoder's steps, or a Scheduler's `spent`, plus the new budget come to at most `max_steps`, which is 2^61. A Receiver's `run` requires the same. `add` requires that `next_id` is below 2^56. `feed` requires that its piece is no larger than `room()`, which starts at 2^55 soft bits divided by the number of kinds, and that leaves room for every id. Otherwise the call panics before it changes anything. Any of them would take decades of work to reach, and `decode_all` never does. If your program has a `must` line about panics, it has to prove these, so test them before a call in a loop.
 
 ## What's only tested
 - That the search is Fano's algorithm, by comparing its path and its counts with a textbook version's, and that it recovers faint frames. No proof says that released telemetry is what was sent.
 - That a frame takes 12 bytes for each soft bit, that it doesn't grow while it waits in a Scheduler, and that its decoder is freed once it has left. memory.tests counts the bytes that are allocated.
+- That a Receiver's memory doesn't grow as it listens, or with the frames that it has reported. That small pieces aren't much slower than large ones is only measured.
 - That `decode_all` keeps its finished reports in the order that they finished.
 - The encoder and the simulated channel, and that the metric fits what a channel delivers, however loud it is. The metric clamps its scores to their range, and it's only tested that this never changes one.
