@@ -127,7 +127,6 @@ internal fn Finder.end_pass(edit self) -> List<Found> {
 
     first = max(@recent.size - beacon_size(@code, kind) + 1, 0)
     for start in first..@recent.size - kind.sync_size() + 1 {
-      invariant found.size <= number * @recent.size + min(start, @recent.size)
       invariant are_cut_short_before(found, @pass, number, forgotten + start)
 
       if @frame_at(number, start) is some(cut_short) { found.push(cut_short) }

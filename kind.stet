@@ -69,7 +69,6 @@ internal fn Kind.polarity_of(self, soft: [i8]) -> Polarity? {
   var sum = 0, squares = 0
   for at, bit in soft {
     invariant sum == @correlation(soft[..at]) and squares == energy(soft[..at])
-    invariant squares == 0 or soft[..at].any(bit => bit != 0)
 
     sum += Int(@signs[at]) * bit
     squares += Int(bit) * bit

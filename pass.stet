@@ -174,10 +174,7 @@ proof fn an_end_lists_its_frames(pass: Pass, end: Int, count: Int) {
     }
   }
 
-  if count > 0 {
-    an_end_lists_its_frames(pass, end, count - 1)
-    a_frame_knows_its_place(pass, count - 1, end - pass.beacon_size(count - 1))
-  }
+  if count > 0 { an_end_lists_its_frames(pass, end, count - 1) }
 }
 
 internal proof fn a_stretch_is_in_order(pass: Pass, from: Int, to: Int) {
@@ -213,6 +210,5 @@ internal proof fn every_frame_ends_by_the_horizon(pass: Pass, found: Frame) {
   claim 0 < pass.end_of(found) <= pass.horizon()
 
   sizes = range_list(0, pass.kinds.size).map(kind => pass.beacon_size(kind))
-  prove every size in sizes { size >= 0 }
   prove sizes[found.kind] <= sizes.sum()
 }

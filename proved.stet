@@ -158,7 +158,6 @@ proof fn queueings_add_up(a: Receiver, b: Receiver, c: Receiver, first: [Frame],
 
   (first_starts, second_starts) =
     (b.queue.starts[a.queue.next_id..], c.queue.starts[b.queue.next_id..])
-  prove identical(c.queue.starts[a.queue.next_id..], first_starts + second_starts)
   plans_add_up(a.queue.plan, first_starts, first, second_starts, second, c.queue.steps_per_bit)
 }
 

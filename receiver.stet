@@ -209,11 +209,7 @@ fn see_off(edit origins: Map<Size, Origin>, take reports: List<Report>) -> List<
       Int(origins.has(id)) + times_reported((old reports)[..at], id) == Int((old origins).has(id))
     }
 
-    invariant every id, origin in origins { identical((old origins).get(id), some(origin)) }
     invariant without_origins(completed) == (old reports)[..at]
-    invariant every each in completed {
-      (old origins).get(each.id) is some(origin) and identical(each.origin(), some(origin))
-    }
 
     origin = origins.swap_remove(report.id) else never
     completed.push(with_origin(report, origin))

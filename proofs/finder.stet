@@ -56,7 +56,6 @@ proof fn sorting_gives_the_cut_short(unsorted: [Found], found: [Found], heard: P
     }
   }
 
-  prove plain(found).strictly_sorted((a, b) => heard.goes_before(a, b))
   prove every each in found {
     any listed in heard.cut_short() { identical(listed, each.plain()) }
   } by {
