@@ -1,7 +1,7 @@
 # Notes
 
 ## Open questions about the spec
-None.
+- Should a stubborn urgent frame be allowed to hold up the others? The ticket for urgent kinds puts an urgent frame's turn ahead of theirs, with no limit. But one false match of an urgent kind would then take the whole budget until it was given up on, which breaks rule 5, and the ticket doesn't lift that rule. So rule 5 stands, and an urgent frame waits just where its next step would break it. That never happens in its first turn. If you want more for urgent frames, say how rule 5 should change.
 
 ## Rules that must always hold
 Rules 1 to 7 hold for a Receiver just as they do for a Scheduler.
@@ -15,7 +15,10 @@ Rules 1 to 7 hold for a Receiver just as they do for a Scheduler.
 7. No input makes a call panic or hang, and so lose my waiting frames.
 8. How I cut a stream into pieces makes no difference to a Receiver. Each match of a sync word gives exactly one frame, with the outcome and effort that it would have in a Decoder by itself.
 9. Apart from its waiting frames, a Receiver's memory depends on its kinds, and not on how long it has listened or how many frames it has reported.
+10. Urgency changes only the order of the work. A frame that finishes has the same id, outcome and effort whether or not its kind is urgent.
+11. A Receiver with only urgent kinds answers just as it would with none.
 
 ## Other rules
 - A search that reaches the end with a bad checksum is over. It doesn't try other paths, since each try would be another chance for noise to pass the checksum.
 - When both branches score the same, the search tries 0 first.
+- A kind is only urgent if I say so. An urgent frame goes ahead of those that aren't, even in the middle of their turns, as far as rule 5 allows. Urgent frames keep the usual order among themselves, and so do the others.
