@@ -35,9 +35,10 @@ test "a decoder takes 12 bytes for each soft bit" {
     == bytes_per_soft_bit * sample.soft.size
 }
 
+// The first frame's place is in the Scheduler itself, so it's the second that allocates one.
 test "a waiting frame takes little more than its decoder" {
   sample = hopeless(each(1, 2, 64, 1000))
-  var queue = Scheduler.new()
+  var queue = scheduler_of(List.filled(each(0, 1), sample))
   allocated = sim.bytes_allocated(() => add_to(edit queue, sample))
   expect 0 <= allocated - bytes_per_soft_bit * sample.soft.size <= bytes_per_waiting_frame
 }

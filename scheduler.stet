@@ -7,7 +7,7 @@
 // is enough for a clean frame to finish. With shorter turns, a tight budget could be spread so
 // thinly that nothing finished.
 
-part proofs/scheduler
+part lanes, proofs/scheduler
 
 import ./code { Code }
 import ./decoder { BadFrameSize, Decoder, Outcome }
@@ -31,7 +31,7 @@ type Job { id: Size, turn_size: Int, turn_end: Int, decoder: Decoder }
 
 pub type Scheduler {
   internal readonly steps_per_bit: StepsPerBit,
-  waiting: Heap<Job>,
+  waiting: Lane = Lane {},
 
   // How many frames have been added.
   pub readonly next_id: Size = 0,
@@ -48,7 +48,7 @@ pub type Scheduler {
   claim every job in @waiting.items() { not job.decoder.is_finished() and job.steps() <= @spent }
   claim 0 <= @spent and @spent == @plan.spent and @starts.size == @next_id
   claim every job in @waiting.items() { job.has_come_from(@starts) }
-  claim is_heap(@waiting.items(), goes_before) and agree(@waiting.items(), @plan.slots, @starts)
+  claim @waiting.is_in_order() and agree(@waiting.items(), @plan.slots, @starts)
   claim every pub method except [add] { identical(@starts, old @starts) }
   claim every pub method { @steps_per_bit == old @steps_per_bit }
 
@@ -58,7 +58,7 @@ pub fn Scheduler.new(steps_per_bit: StepsPerBit = 4) -> Scheduler {
   claim result.steps_per_bit == steps_per_bit
   claim result.plan.slots.size == 0 and result.plan.finished.size == 0
 
-  Scheduler { steps_per_bit, waiting: Heap() }
+  Scheduler { steps_per_bit }
 }
 
 // Queues a frame and returns its id. Ids count up from 0.
@@ -89,7 +89,7 @@ pub fn Scheduler.add(edit self, code: Code, metric: Metric, soft: [i8]) -> Size 
   @plan = proof_only(@plan.with_frame(decoder.search, turn_size))
   job = Job { id, turn_size, turn_end: turn_size, decoder }
   spec added = job
-  @waiting.push(job, goes_before)
+  @waiting.push(job)
   proof adding_fills_a_new_slot(
     added,
     (old @waiting).items(),
@@ -141,23 +141,23 @@ pub fn Scheduler.run(edit self, budget: Size) -> List<Report> {
     }
 
     invariant every report in finished { report.is_true(@starts) }
-    invariant is_heap(@waiting.items(), goes_before)
-      and agree(@waiting.items(), @plan.slots, @starts)
+    invariant @waiting.is_in_order() and agree(@waiting.items(), @plan.slots, @starts)
     invariant identical(@plan, (old @plan).after(budget - left)) and @spent == @plan.spent
     invariant @plan.finished == old @plan.finished + progress(finished)
     decreases left
 
     spec jobs = @waiting.items()
-    var job = @waiting.pop(goes_before) else break
-    spec others = @waiting.items()
+    spec others = @waiting.rest.items()
+    edit job = @waiting.first else break
     taken = job.take_turn(left)
     spec turned = job
     left -= taken
     @spent += taken
     if job.decoder.is_finished() {
       finished.push(job.report())
+      @waiting.drop_first()
     } else {
-      @waiting.push(job, goes_before)
+      @waiting.reorder()
     }
 
     proof a_pass_follows_the_rota(jobs, others, turned, @waiting.items(), @plan, @starts)
@@ -182,7 +182,7 @@ pub fn Scheduler.unfinished(self) -> List<Report> {
   claim every report in result { report.is_true(@starts) }
   claim progress(result) == @plan.waiting(0)
 
-  var reports = @waiting.unordered().map(job => job.report())
+  var reports = @waiting.reports()
   spec unsorted = reports
   prove every id: Int { times_reported(unsorted, id) == @times_waiting(id) }
   reports.sort_by(report => report.id)
@@ -197,7 +197,7 @@ pub fn Scheduler.give_up(edit self, min_steps: Size = 0) -> List<Report> {
   claim @spent == old @spent
   claim total_steps(result) + @waiting_steps() == (old self).waiting_steps()
   claim if min_steps == 0 { @is_idle() }
-  claim result.size + @waiting.size == old @waiting.size
+  claim result.size + @waiting.items().size == old @waiting.items().size
   claim every id: Int {
     times_reported(result, id) + @times_waiting(id) == (old self).times_waiting(id)
   }
@@ -212,12 +212,12 @@ pub fn Scheduler.give_up(edit self, min_steps: Size = 0) -> List<Report> {
   claim every at in 1..result.size { result[at - 1].id < result[at].id }
 
   var dropped = List<Report>()
-  jobs = replace(edit @waiting, Heap()).into_list()
+  jobs = replace(edit @waiting, Lane {}).into_list()
   spec all_jobs = jobs
   for at, job in take jobs {
     invariant total_steps(dropped) + @waiting_steps() == all_jobs[..at].sum(job => job.steps())
-    invariant if min_steps == 0 { @waiting.size == 0 }
-    invariant dropped.size + @waiting.size == at
+    invariant if min_steps == 0 { @waiting.items().size == 0 }
+    invariant dropped.size + @waiting.items().size == at
     invariant every id: Int {
       times_reported(dropped, id) + @times_waiting(id) == all_jobs[..at].count(job => job.id == id)
     }
@@ -228,17 +228,13 @@ pub fn Scheduler.give_up(edit self, min_steps: Size = 0) -> List<Report> {
 
     invariant every report in dropped { report.is_true(@starts) }
     invariant progress(dropped) == job_progress(all_jobs[..at], min_steps)
-    invariant is_heap(@waiting.items(), goes_before)
+    invariant @waiting.is_in_order()
     invariant is_permutation(
       @waiting.items(),
       all_jobs[..at].filter(job => job.steps() < min_steps),
     )
 
-    if job.steps() >= min_steps {
-      dropped.push(job.report())
-    } else {
-      @waiting.push(job, goes_before)
-    }
+    if job.steps() >= min_steps { dropped.push(job.report()) } else { @waiting.push(job) }
   }
 
   proof giving_up_empties_slots(all_jobs, @waiting.items(), @plan, @starts, min_steps)
@@ -253,12 +249,7 @@ pub fn Scheduler.give_up(edit self, min_steps: Size = 0) -> List<Report> {
 internal fn Scheduler.shrink_to_fit(edit self) {
   claim identical(self, old self)
 
-  @waiting.shrink_to_fit()
-}
-
-fn goes_before(a: Job, b: Job) -> Bool {
-  if a.is_in_first_turn() != b.is_in_first_turn() { return a.is_in_first_turn() }
-  a.turn_end < b.turn_end or (a.turn_end == b.turn_end and a.id < b.id)
+  @waiting.rest.shrink_to_fit()
 }
 
 fn Job.is_in_first_turn(self) -> Bool { @turn_end == @turn_size }
