@@ -2,6 +2,34 @@
 
 part of scheduler
 
+// Each lane keeps the usual order, so urgency only decides which lane's first job goes next.
+type Lanes { urgent: Lane = Lane {}, others: Lane = Lane {} }
+
+fn Lanes.is_empty(self) -> Bool { @urgent.is_empty() and @others.is_empty() }
+
+fn Lanes.push(edit self, take job: Job) {
+  if job.is_urgent { @urgent.push(job) } else { @others.push(job) }
+}
+
+fn Lanes.is_urgent_next(self) -> Bool {
+  urgent = @urgent.first else return false
+  other = @others.first else return true
+  urgent.is_in_first_turn() or goes_before(urgent, other)
+}
+
+// These two go in no particular order.
+fn Lanes.reports(self) -> List<Report> { @urgent.reports() + @others.reports() }
+
+fn Lanes.into_list(take self) -> List<Job> {
+  Lanes { urgent, others } = take self
+  urgent.into_list() + others.into_list()
+}
+
+fn Lanes.shrink_to_fit(edit self) {
+  @urgent.rest.shrink_to_fit()
+  @others.rest.shrink_to_fit()
+}
+
 // Jobs in the order that they take their turns. The first is kept out of the heap, so that it's
 // cheap to give it a few steps at a time, and to see which job comes second.
 type Lane { first: Job? = none, rest: Heap<Job> = Heap() }
@@ -26,7 +54,6 @@ fn Lane.reorder(edit self) {
   }
 }
 
-// These two go in no particular order.
 fn Lane.reports(self) -> List<Report> {
   var reports = @rest.unordered().map(job => job.report())
   if @first is some(first) { reports.push(first.report()) }
@@ -46,6 +73,15 @@ fn goes_before(a: Job, b: Job) -> Bool {
 }
 
 // The claims use these definitions, which are never compiled.
+
+spec fn Lanes.items(self) -> [Job] { @urgent.items() + @others.items() }
+
+spec fn Lanes.is_in_order(self) -> Bool {
+  @urgent.is_in_order()
+    and @others.is_in_order()
+    and (every job in @urgent.items() { job.is_urgent })
+    and every job in @others.items() { not job.is_urgent }
+}
 
 spec fn Lane.items(self) -> [Job] {
   if @first is some(first) { @rest.items() + [first] } else { @rest.items() }

@@ -24,14 +24,14 @@ pub type StepsPerBit = u16 where it >= 1
 
 // `turn_end` is the decoder's step count at which its turn ends. A turn that the budget cuts short
 // is carried on later, so it makes no difference how a budget is split up.
-type Job { id: Size, turn_size: Int, turn_end: Int, decoder: Decoder }
+type Job { id: Size, is_urgent: Bool, turn_size: Int, turn_end: Int, decoder: Decoder }
   claim 0 < @turn_size <= @turn_end
     and 0 <= @decoder.effort().steps < @turn_end <= @decoder.effort().steps + @turn_size
   claim (@turn_end == @turn_size) == (@decoder.effort().steps < @turn_size)
 
 pub type Scheduler {
   internal readonly steps_per_bit: StepsPerBit,
-  waiting: Lane = Lane {},
+  waiting: Lanes = Lanes {},
 
   // How many frames have been added.
   pub readonly next_id: Size = 0,
@@ -81,13 +81,42 @@ pub fn Scheduler.add(edit self, code: Code, metric: Metric, soft: [i8]) -> Size 
     @times_waiting(id) == (old self).times_waiting(id) + Int(succeeds and id == result)
   }
 
+  @add_frame(code, metric, soft, false)
+}
+
+// The same, for a frame that may be urgent. Only a Receiver has those.
+internal fn Scheduler.add_frame(
+  edit self,
+  code: Code,
+  metric: Metric,
+  soft: [i8],
+  is_urgent: Bool,
+) -> Size fails BadFrameSize {
+  require @next_id < Size.largest()
+
+  claim fails == (frame.message_size(code, soft.size) is none)
+  claim @spent == old @spent and @waiting_steps() == (old self).waiting_steps()
+  claim if succeeds { result == old @next_id and @next_id == result + 1 }
+  claim if succeeds {
+    identical(@starts, old @starts + [Decoder.new(code, metric, soft)])
+  }
+
+  claim if succeeds {
+    identical(@plan, (old @plan).with_frame(@starts[result].search, @steps_per_bit * soft.size / 2))
+  }
+
+  claim if fails { identical(self, old self) }
+  claim every id: Int {
+    @times_waiting(id) == (old self).times_waiting(id) + Int(succeeds and id == result)
+  }
+
   decoder = Decoder.new(code, metric, soft)
   id = @next_id
   turn_size = Int(@steps_per_bit) * (soft.size / 2)
   @next_id += 1
   @starts = proof_only(@starts + [decoder])
   @plan = proof_only(@plan.with_frame(decoder.search, turn_size))
-  job = Job { id, turn_size, turn_end: turn_size, decoder }
+  job = Job { id, is_urgent, turn_size, turn_end: turn_size, decoder }
   spec added = job
   @waiting.push(job)
   proof adding_fills_a_new_slot(
@@ -147,17 +176,19 @@ pub fn Scheduler.run(edit self, budget: Size) -> List<Report> {
     decreases left
 
     spec jobs = @waiting.items()
-    spec others = @waiting.rest.items()
-    edit job = @waiting.first else break
+    is_urgent = @waiting.is_urgent_next()
+    edit lane = if is_urgent { @waiting.urgent } else { @waiting.others }
+    spec others = lane.rest.items()
+    edit job = lane.first else break
     taken = job.take_turn(left)
     spec turned = job
     left -= taken
     @spent += taken
     if job.decoder.is_finished() {
       finished.push(job.report())
-      @waiting.drop_first()
+      lane.drop_first()
     } else {
-      @waiting.reorder()
+      lane.reorder()
     }
 
     proof a_pass_follows_the_rota(jobs, others, turned, @waiting.items(), @plan, @starts)
@@ -212,7 +243,7 @@ pub fn Scheduler.give_up(edit self, min_steps: Size = 0) -> List<Report> {
   claim every at in 1..result.size { result[at - 1].id < result[at].id }
 
   var dropped = List<Report>()
-  jobs = replace(edit @waiting, Lane {}).into_list()
+  jobs = replace(edit @waiting, Lanes {}).into_list()
   spec all_jobs = jobs
   for at, job in take jobs {
     invariant total_steps(dropped) + @waiting_steps() == all_jobs[..at].sum(job => job.steps())
@@ -249,7 +280,7 @@ pub fn Scheduler.give_up(edit self, min_steps: Size = 0) -> List<Report> {
 internal fn Scheduler.shrink_to_fit(edit self) {
   claim identical(self, old self)
 
-  @waiting.rest.shrink_to_fit()
+  @waiting.shrink_to_fit()
 }
 
 fn Job.is_in_first_turn(self) -> Bool { @turn_end == @turn_size }

@@ -5,6 +5,10 @@ fn Scheduler.add_sample(edit self, sample: Sample) -> Size {
   @add(layland_lushbaugh, sample.metric, sample.soft)
 }
 
+fn Scheduler.add_urgent(edit self, sample: Sample) -> Size {
+  @add_frame(layland_lushbaugh, sample.metric, sample.soft, true)
+}
+
 fn scheduler_of(frames: [Sample], steps_per_bit: StepsPerBit = 4) -> Scheduler {
   var scheduler = Scheduler.new(steps_per_bit)
   for sample in frames { _ = scheduler.add_sample(sample) }
@@ -119,6 +123,22 @@ test "the largest budget and the longest turn can be given again and again" {
   }
 
   expect scheduler.spent == 200 * 79
+}
+
+test "an urgent frame interrupts a shorter one, which has the rest of its turn afterwards" {
+  var scheduler = scheduler_of([silent(8), silent(8)])
+  expect scheduler.run(300) == []
+  _ = scheduler.add_urgent(noiseless(dump(64)))
+  expect ids(scheduler.run(575)) == [2] and steps(scheduler.unfinished()) == [300, 0]
+  expect scheduler.run(400) == [] and steps(scheduler.unfinished()) == [508, 192]
+}
+
+// A frame of 64 bytes has turns of 2,300 steps.
+test "a stubborn urgent frame is paused after one turn, for an easy one that isn't urgent" {
+  var scheduler = scheduler_of([clean("hi")])
+  _ = scheduler.add_urgent(silent(64))
+  expect scheduler.run(2300) == [] and steps(scheduler.unfinished()) == [0, 2300]
+  expect ids(scheduler.run(79)) == [0]
 }
 
 // A plain scheduler, which chooses a frame afresh for every step.
