@@ -28,7 +28,7 @@ internal data Origin {
 }
 
 // `soft` is ready to decode. It's the right way up, and doesn't include the sync word.
-internal data Found { origin: Origin, code: Code, soft: List<i8> }
+internal data Found { origin: Origin, code: Code, soft: List<i8>, is_urgent: Bool }
   where frame.message_size(code, soft.size) is not none
 
 internal type Finder {
@@ -175,7 +175,7 @@ fn Finder.frame_at(self, number: Size, start: Size) -> Found? {
 
   var soft = heard[kind.sync_size()..].map(bit => if is_upside_down { negated(bit) } else { bit })
   soft.grow_by(missing, 0)
-  Found { origin, code: @code, soft }
+  Found { origin, code: @code, soft, is_urgent: kind.is_urgent }
 }
 
 fn beacon_size(code: Code, kind: Kind) -> Size {
@@ -208,6 +208,7 @@ internal spec fn Found.plain(self) -> Frame {
     is_cut_short: @origin.is_cut_short,
     code: @code,
     soft: @soft,
+    is_urgent: @is_urgent,
   }
 }
 

@@ -16,8 +16,9 @@ test "a frame is cut out when its last soft bit arrives" {
   stream = silence(5) + beacon("battery!")
   expect finder.feed(stream[..322]) == []
   origin = Origin { kind: 0, position: 5, level: 32.0, is_upside_down: false, is_cut_short: false }
-  expect finder.feed(stream[322..])
-    == [Found { origin, code: layland_lushbaugh, soft: noiseless("battery!").soft }]
+  expect finder.feed(stream[322..]) == [
+    Found { origin, code: layland_lushbaugh, soft: noiseless("battery!").soft, is_urgent: false },
+  ]
 }
 
 test "an upside-down frame is turned over, and -128 becomes 127" {
@@ -65,6 +66,7 @@ test "a frame that's cut short is filled with zeros, which don't count toward it
       origin,
       code: layland_lushbaugh,
       soft: beacon("battery!", 9)[64..size] + silence(318 - size),
+      is_urgent: false,
     },
   ]
   expect finder.end_pass() == []

@@ -11,6 +11,7 @@ pub type Kind {
   internal readonly signs: List<i8>,
   internal readonly telemetry_size: TelemetrySize,
   percent: Percent,
+  internal readonly is_urgent: Bool,
 } where 16 <= signs.size <= 256
   claim every sign in @signs { sign == 1 or sign == -1 }
 
@@ -28,12 +29,20 @@ BadSetup is Shown {
   }
 }
 
-// `percent` is how closely soft bits have to follow the sync word to start a frame.
-pub fn Kind.new(sync_word: [u8], telemetry_size: Int, percent: Int = 60) -> Kind fails BadSetup {
+// `percent` is how closely soft bits have to follow the sync word to start a frame. The frames
+// of an urgent kind go ahead of the others, though a stubborn one still can't starve them.
+pub fn Kind.new(
+  sync_word: [u8],
+  telemetry_size: Int,
+  percent: Int = 60,
+  is_urgent: Bool = false,
+) -> Kind fails BadSetup {
   claim succeeds
     == (2 <= sync_word.size <= 32 and 1 <= telemetry_size <= 1_048_576 and 1 <= percent <= 100)
   claim if succeeds {
-    result.telemetry_size == telemetry_size and result.percent == percent
+    result.telemetry_size == telemetry_size
+      and result.percent == percent
+      and result.is_urgent == is_urgent
   }
 
   claim if succeeds {
@@ -49,6 +58,7 @@ pub fn Kind.new(sync_word: [u8], telemetry_size: Int, percent: Int = 60) -> Kind
     }),
     telemetry_size: TelemetrySize.of(telemetry_size) else fail :telemetry_size(telemetry_size),
     percent: Percent.of(percent) else fail :percent(percent),
+    is_urgent,
   }
 }
 

@@ -18,6 +18,7 @@ internal spec data Frame {
   is_cut_short: Bool,
   code: Code,
   soft: List<i8>,
+  is_urgent: Bool,
 }
 
 internal spec fn Pass.followed_by(self, soft: [i8]) -> Pass { Pass { ..self, soft: @soft + soft } }
@@ -91,6 +92,7 @@ internal spec fn frame_of(
     code,
     soft: (if is_upside_down { turned_over } else { heard[word_size..] })
       + range_list(0, missing).map(_ => i8(0)),
+    is_urgent: kind.is_urgent,
   }
 }
 

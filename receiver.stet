@@ -178,10 +178,8 @@ fn Receiver.add_all(edit self, take frames: List<Found>) {
     invariant @queue.next_id == old @queue.next_id + at
     invariant every id: Size { @queue.times_waiting(id) == Int(@origins.has(id)) }
 
-    id = @queue.add(found.code, metric_at(found.origin.level, @spacing), found.soft) catch _ {
-      never
-    }
-
+    metric = metric_at(found.origin.level, @spacing)
+    id = @queue.add_frame(found.code, metric, found.soft, found.is_urgent) catch _ { never }
     @origins[id] = found.origin
     @frames = proof_only(@frames + [found.plain()])
   }
