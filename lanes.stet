@@ -11,10 +11,23 @@ fn Lanes.push(edit self, take job: Job) {
   if job.is_urgent { @urgent.push(job) } else { @others.push(job) }
 }
 
-fn Lanes.is_urgent_next(self) -> Bool {
-  urgent = @urgent.first else return false
-  other = @others.first else return true
-  urgent.is_in_first_turn() or goes_before(urgent, other)
+// The lane whose first job goes next, and the most steps that it may take before the choice is made
+// again. Its turn may end sooner.
+type Choice { is_urgent: Bool, limit: Int = max_steps }
+
+// The urgent job gets every step that's fair to the others. After its first turn, it has to wait
+// for theirs, and can't pass any of their ceilings. Otherwise one false match could starve them.
+fn Lanes.choose(self) -> Choice {
+  urgent = @urgent.first else return Choice { is_urgent: false }
+  other = @others.first else return Choice { is_urgent: true }
+  if urgent.is_in_first_turn() { return Choice { is_urgent: true } }
+  if other.is_in_first_turn() { return Choice { is_urgent: false } }
+
+  // Each step that `other` takes raises its own ceiling, but not those of the jobs behind it.
+  room = other.ceiling() - urgent.steps()
+  if room <= 0 { return Choice { is_urgent: false, limit: 1 - room } }
+  limit = min(room, @others.room_behind_first(urgent.steps()))
+  if limit > 0 { Choice { is_urgent: true, limit } } else { Choice { is_urgent: false } }
 }
 
 // These two go in no particular order.
@@ -52,6 +65,20 @@ fn Lane.reorder(edit self) {
     job = @first.take() else never
     @first = @rest.replace_first(job, goes_before)
   }
+}
+
+// How many steps a rival that has had `steps` can take under the ceilings of all the jobs but the
+// first. It may fall short of the most, but it's positive if the rival can take any. No job may be
+// in its first turn.
+fn Lane.room_behind_first(self, steps: Int) -> Int {
+  second = @rest.peek() else return max_steps
+
+  // No ceiling is below the second job's `turn_end`. Unless its turn was cut short, that's also its
+  // own ceiling, so there's seldom any need to search.
+  if steps < second.turn_end { return second.turn_end - steps }
+  if steps >= second.ceiling() { return 0 }
+  lowest = @rest.unordered().min_by(job => job.ceiling()) else never
+  lowest.ceiling() - steps
 }
 
 fn Lane.reports(self) -> List<Report> {

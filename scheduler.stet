@@ -6,6 +6,8 @@
 // stubborn frames could starve a long easy one. A turn is in proportion to its frame's length, and
 // is enough for a clean frame to finish. With shorter turns, a tight budget could be spread so
 // thinly that nothing finished.
+//
+// A Receiver's frames may be urgent. Those go ahead of the others, as far as lanes.stet allows.
 
 part lanes, proofs/scheduler
 
@@ -176,11 +178,11 @@ pub fn Scheduler.run(edit self, budget: Size) -> List<Report> {
     decreases left
 
     spec jobs = @waiting.items()
-    is_urgent = @waiting.is_urgent_next()
-    edit lane = if is_urgent { @waiting.urgent } else { @waiting.others }
+    choice = @waiting.choose()
+    edit lane = if choice.is_urgent { @waiting.urgent } else { @waiting.others }
     spec others = lane.rest.items()
     edit job = lane.first else break
-    taken = job.take_turn(left)
+    taken = job.take_turn(min(left, choice.limit))
     spec turned = job
     left -= taken
     @spent += taken
@@ -284,6 +286,9 @@ internal fn Scheduler.shrink_to_fit(edit self) {
 }
 
 fn Job.is_in_first_turn(self) -> Bool { @turn_end == @turn_size }
+
+// No rival's later turn may take it beyond this many steps while the job waits.
+fn Job.ceiling(self) -> Int { @steps() + @turn_size }
 
 // Runs the rest of the job's turn, or `limit` steps if that's less. Returns the steps that it took.
 fn Job.take_turn(edit self, limit: Size) -> Size {

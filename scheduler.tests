@@ -141,8 +141,28 @@ test "a stubborn urgent frame is paused after one turn, for an easy one that isn
   expect ids(scheduler.run(79)) == [0]
 }
 
+test "an urgent frame interrupts a later turn, until it's one of that frame's turns ahead" {
+  var scheduler = scheduler_of([silent(8)])
+  expect scheduler.run(2400) == []
+  _ = scheduler.add_urgent(silent(64))
+  expect scheduler.run(2400 + 508) == [] and steps(scheduler.unfinished()) == [2400, 2908]
+  expect scheduler.run(1) == [] and steps(scheduler.unfinished()) == [2401, 2908]
+  expect scheduler.run(10_001) == [] and steps(scheduler.unfinished()) == [7401, 7909]
+}
+
+// Frame 1 is the next of those that aren't urgent, but frame 0 has the lower ceiling, at 4,700.
+test "an urgent frame is held by the lowest ceiling, whichever frame has it" {
+  var scheduler = scheduler_of([silent(64)])
+  expect scheduler.run(2400) == []
+  _ = scheduler.add_sample(silent(8))
+  expect scheduler.run(4400) == [] and steps(scheduler.unfinished()) == [2400, 4400]
+  _ = scheduler.add_urgent(silent(8))
+  expect scheduler.run(4700) == [] and steps(scheduler.unfinished()) == [2400, 4400, 4700]
+  expect scheduler.run(173) == [] and steps(scheduler.unfinished()) == [2401, 4572, 4700]
+}
+
 // A plain scheduler, which chooses a frame afresh for every step.
-data Entry { id: Size, turn: Int, decoder: Decoder }
+data Entry { id: Size, is_urgent: Bool, turn: Int, decoder: Decoder }
 data Model { entries: List<Entry> = [], added: Size = 0, spent: Int = 0 }
 
 fn Entry.report(self) -> Report {
@@ -155,10 +175,26 @@ fn Entry.rank(self) -> (Bool, Int, Size) {
   (turns_had > 0, (turns_had + 1) * @turn, @id)
 }
 
+// Rule 5 in NOTES.md, for this frame's next step.
+fn Model.is_fair_to_run(self, entry: Entry) -> Bool {
+  steps = entry.decoder.effort().steps + 1
+  steps <= entry.turn or @entries.all(waiting => {
+    had = waiting.decoder.effort().steps
+    had >= waiting.turn and steps <= had + waiting.turn
+  })
+}
+
+// The first urgent frame goes next if that's fair, and otherwise the first of the others.
+fn Model.next(self) -> Size? {
+  at = try @entries.find_min_by(entry => (not entry.is_urgent, entry.rank()))
+  if @is_fair_to_run(@entries[at]) { return at }
+  @entries.find_min_by(entry => (entry.is_urgent, entry.rank()))
+}
+
 fn Model.run(edit self, budget: Size) -> List<Report> {
   var finished = List<Report>()
   for _ in 0..budget {
-    at = @entries.find_min_by(entry => entry.rank()) else break
+    at = @next() else break
     @entries[at].decoder.run(1)
     @spent += 1
     if @entries[at].decoder.is_finished() { finished.push(@entries.remove(at).report()) }
@@ -168,20 +204,23 @@ fn Model.run(edit self, budget: Size) -> List<Report> {
 }
 
 type Strength = strong | faint | fainter | lost
-type Action = add(Strength, u8) | run(u8) | give_up(u8)
+type Action = add(Strength, u8) | add_urgent(Strength, u8) | run(u8) | give_up(u8)
 type Actions = List<Action> where it.size <= 30
 
 test "it agrees with a plain scheduler" (actions: Actions, is_patient: Bool) {
+  may_be_urgent = each(false, true)
   steps_per_bit = if is_patient { u16(3) } else { u16(1) }
   var scheduler = Scheduler.new(steps_per_bit), model = Model {}
   for action in actions {
     match action {
-      :add(strength, seed) => {
+      :add(strength, seed) | :add_urgent(strength, seed) => {
+        is_urgent = may_be_urgent and action is :add_urgent(_, _)
         size = [1, 2, 3, 10, 24][Int(seed) % 5]
         sample = heard(List.filled(size, seed), [9.0, 2.5, 1.0, -8.0][Int(strength)], seed)
-        expect scheduler.add_sample(sample) == model.added
+        id = if is_urgent { scheduler.add_urgent(sample) } else { scheduler.add_sample(sample) }
+        expect id == model.added
         turn = Int(steps_per_bit) * (8 * size + 32 + 31)
-        model.entries.push(Entry { id: model.added, turn, decoder: sample.decoder() })
+        model.entries.push(Entry { id, is_urgent, turn, decoder: sample.decoder() })
         model.added += 1
       }
       :run(n) => expect scheduler.run(3 * Int(n)) == model.run(3 * Int(n))
