@@ -70,8 +70,9 @@ test "a stubborn frame doesn't grow, and the frames that pass it leave nothing b
 }
 
 // It has listened for long enough to have all the room that it needs for soft bits.
-fn seasoned_receiver() -> Receiver {
-  var receiver = Receiver.new(layland_lushbaugh, [Kind.new(usual_sync_word, 8)])
+fn seasoned_receiver(is_urgent: Bool = false) -> Receiver {
+  var receiver =
+    Receiver.new(layland_lushbaugh, [Kind.new(usual_sync_word, 8, is_urgent: is_urgent)])
   receiver.feed(silence(2 * beacon("battery!").size))
   receiver.end_pass()
   receiver
@@ -111,8 +112,18 @@ test "a receiver's frames allocate nothing while they wait and take turns" {
   expect allocated == 0 and receiver.spent() == 50_000
 }
 
+test "urgent frames and others allocate nothing while they share their later turns" {
+  var queue = scheduler_of([hopeless(1, 1), hopeless(30, 2)])
+  for sample in [hopeless(2, 3), hopeless(20, 4)] {
+    _ = queue.add_frame(layland_lushbaugh, sample.metric, sample.soft, true)
+  }
+
+  expect sim.bytes_allocated(() => { _ = queue.run(50_000) }) == 0 and queue.spent == 50_000
+}
+
 test "a crowd of frames leaves nothing behind in a receiver, not even spare places" {
-  var crowded = seasoned_receiver(), quiet = seasoned_receiver()
+  is_urgent = each(false, true)
+  var crowded = seasoned_receiver(is_urgent), quiet = seasoned_receiver(is_urgent)
   one = beacon("battery!")
   for _ in 0..500 { crowded.feed(one) }
   crowded.end_pass()
@@ -124,7 +135,8 @@ test "a crowd of frames leaves nothing behind in a receiver, not even spare plac
 }
 
 test "a stubborn frame doesn't keep a crowd's places in a receiver" {
-  var crowded = seasoned_receiver(), quiet = seasoned_receiver()
+  is_urgent = each(false, true)
+  var crowded = seasoned_receiver(is_urgent), quiet = seasoned_receiver(is_urgent)
   one = beacon("battery!")
   crowded.feed(one[..64] + silence(254))
   quiet.feed(one[..64] + silence(254))

@@ -13,7 +13,7 @@ import ./receiver { Receiver, ReceiverReport }
 import ./samples { bits_of }
 import ./scheduler { Report, Scheduler }
 
-data PlainKind { word: List<u8>, telemetry_size: Size, percent: Int }
+data PlainKind { word: List<u8>, telemetry_size: Size, percent: Int, is_urgent: Bool }
 
 // `start` and `end` count the soft bits of this pass.
 data Match { kind: Size, start: Size, end: Size, is_upside_down: Bool }
@@ -69,7 +69,7 @@ fn Station.queue_those_ending(edit self, end: Size) {
     })
 
     metric = Metric.new(Channel.new(level, 0.8 * level), @spacing)
-    _ = @queue.add(@code, metric, soft)
+    _ = @queue.add_frame(@code, metric, soft, @kinds[found.kind].is_urgent)
     @queued.push(Queued {
       found,
       position: @earlier_bits + found.start,
@@ -107,6 +107,7 @@ fn random_kind(edit rng: random.Rng) -> PlainKind {
     word: if rng.below(2) == 0 { [0x1a, 0xcf] } else { rng.bytes([2, 3, 8, 32][rng.below(4)]) },
     telemetry_size: rng.between(1, 4),
     percent: [40, 60, 75, 100][rng.below(4)],
+    is_urgent: rng.below(3) == 0,
   }
 }
 
@@ -146,7 +147,7 @@ test "a receiver agrees with a plain station" (seed: u32, actions: Actions) {
   var station = Station { code, kinds, spacing, queue: Scheduler.new(steps_per_bit) }
   var receiver = Receiver.new(
     code,
-    kinds.map(plain => Kind.new(plain.word, plain.telemetry_size, plain.percent)),
+    kinds.map(plain => Kind.new(plain.word, plain.telemetry_size, plain.percent, plain.is_urgent)),
     spacing,
     steps_per_bit,
   )

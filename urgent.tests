@@ -1,9 +1,10 @@
 // A Receiver with urgent kinds.
 
+import random
 import ./code { layland_lushbaugh }
 import ./kind { Kind, usual_sync_word }
 import ./receiver { Receiver, ReceiverReport }
-import ./samples { beacon, dump, silence }
+import ./samples { at_level, beacon, bits_of, dump, heard, silence }
 
 const short_word: List<u8> = [0x1a, 0xcf, 0xfc, 0x1d]
 
@@ -103,4 +104,103 @@ test "a false match of an urgent kind doesn't starve the other kinds" {
   receiver.feed(health_beacon()[..64] + silence(1150) + short_beacon("battery!"))
   expect released(receiver.run(2300 + 127)) == [(1, 127)]
   expect progress(receiver.unfinished()) == [(0, 2300)]
+}
+
+// Kinds with these sizes of telemetry, each with its own sync word.
+const sizes: List<Size> = [1, 3, 8, 20]
+
+fn word_of(kind: Size) -> List<u8> {
+  var rng = random.new(kind)
+  rng.bytes(8)
+}
+
+// A turn is a step for each bit, so that frames soon reach their later turns.
+fn hasty_receiver(urgency: [Bool]) -> Receiver {
+  kinds = List.filled_by(sizes.size, at => Kind.new(word_of(at), sizes[at], 90, urgency[at]))
+  Receiver.new(layland_lushbaugh, kinds, steps_per_bit: 1)
+}
+
+fn turn_of(report: ReceiverReport) -> Int { 8 * sizes[report.kind] + 63 }
+
+// A beacon whose sync word is clean, so that it's never missed.
+fn faint_beacon(telemetry: [u8], word: [u8], db: F64, edit rng: random.Rng) -> List<i8> {
+  at_level(bits_of(word)) + heard(telemetry, db, rng.below(1 << 32)).soft
+}
+
+fn random_beacon(edit rng: random.Rng) -> List<i8> {
+  (kind, db) = (rng.below(sizes.size), [9.0, 2.5, 1.0, -8.0][rng.below(4)])
+  faint_beacon(rng.bytes(sizes[kind]), word_of(kind), db, edit rng)
+}
+
+// This watches who gets each step. It knows rule 5 in NOTES.md, but not the order within a lane.
+test "every step is fair, and an urgent frame only waits for that" (seed: u32, urgency: [Bool; 4]) {
+  var rng = random.new(seed), receiver = hasty_receiver(urgency)
+  for _ in 0..6 {
+    receiver.feed(random_beacon(edit rng))
+    for _ in 0..rng.below(600) {
+      before = receiver.unfinished()
+      after = receiver.run(1) + receiver.unfinished()
+      if before.is_empty() { break }
+      [moved] = before.filter(report => not after.has(report)) else panic("one frame has moved")
+      expect may_step(moved, before)
+      if not urgency[moved.kind] and before.any(report => urgency[report.kind]) {
+        expect before.any(report => urgency[report.kind] and not may_step(report, before))
+      }
+    }
+  }
+}
+
+fn may_step(frame: ReceiverReport, waiting: [ReceiverReport]) -> Bool {
+  frame.effort.steps < turn_of(frame) or waiting.all(other => {
+    other.effort.steps >= turn_of(other)
+      and frame.effort.steps + 1 - other.effort.steps <= turn_of(other)
+  })
+}
+
+test "urgency changes only the order of the work" (seed: u32, urgency: [Bool; 4]) {
+  var rng = random.new(seed)
+  stream = List.filled_by(8, _ => random_beacon(edit rng)).join([])
+  var mixed = hasty_receiver(urgency), plain = hasty_receiver([false; 4])
+  mixed.feed(stream)
+  plain.feed(stream)
+
+  // Each has enough to take every frame beyond 2,000 steps.
+  (reports, expected) = (mixed.run(20_000), plain.run(20_000))
+  expect quickest(reports) == quickest(expected)
+}
+
+fn quickest(reports: [ReceiverReport]) -> List<ReceiverReport> {
+  reports.filter(report => report.effort.steps <= 2000).sorted_by(report => report.id)
+}
+
+test "a receiver with only urgent kinds answers as one with none" (seed: u32) {
+  var rng = random.new(seed)
+  var urgent = hasty_receiver([true; 4]), plain = hasty_receiver([false; 4])
+  for _ in 0..8 {
+    (soft, budget, patience) = (random_beacon(edit rng), rng.below(1000), rng.below(3000))
+    urgent.feed(soft)
+    plain.feed(soft)
+    expect urgent.run(budget) == plain.run(budget)
+    expect urgent.give_up(patience) == plain.give_up(patience)
+    expect urgent.unfinished() == plain.unfinished()
+  }
+}
+
+// A budget of one step for each soft bit is too little for the short frames' first turns.
+test "health frames are released during a busy pass, but only if they're urgent" {
+  is_urgent = each(false, true)
+  kinds = [Kind.new(short_word, 8, 80), Kind.new(usual_sync_word, 200, 60, is_urgent)]
+  var rng = random.new(1), receiver = Receiver.new(layland_lushbaugh, kinds), health = 0
+  for at in 1..=650 {
+    soft = if at % 31 == 0 {
+      faint_beacon(dump(200), usual_sync_word, 4.0, edit rng)
+    } else {
+      faint_beacon("battery!", short_word, 1.0, edit rng)
+    }
+
+    receiver.feed(soft)
+    health += receiver.run(soft.size).count(report => report.outcome == :released(dump(200)))
+  }
+
+  expect health == if is_urgent { 20 } else { 0 }
 }

@@ -38,7 +38,8 @@ fn main() {
   _ = scheduler.unfinished()
   _ = scheduler.give_up()
 
-  var receiver = fano.Receiver.new(code, [fano.Kind.new(fano.usual_sync_word, 2)])
+  kinds = [fano.Kind.new(fano.usual_sync_word, 2), fano.Kind.new("health", 200, is_urgent: true)]
+  var receiver = fano.Receiver.new(code, kinds)
   for piece in soft.chunks(10) {
     if piece.size > receiver.room() or receiver.spent() > fano.max_steps - 1000 { break }
     receiver.feed(piece)
