@@ -8,6 +8,10 @@ type Lanes { urgent: Lane = Lane {}, others: Lane = Lane {} }
 fn Lanes.is_empty(self) -> Bool { @urgent.is_empty() and @others.is_empty() }
 
 fn Lanes.push(edit self, take job: Job) {
+  proved require @is_in_order()
+
+  claim @is_in_order() and is_permutation(@items(), (old self).items() + [old job])
+
   if job.is_urgent { @urgent.push(job) } else { @others.push(job) }
 }
 
@@ -18,6 +22,10 @@ type Choice { is_urgent: Bool, limit: Int = max_steps }
 // The urgent job gets every step that's fair to the others. After its first turn, it has to wait
 // for theirs, and can't pass any of their ceilings. Otherwise one false match could starve them.
 fn Lanes.choose(self) -> Choice {
+  proved require @is_in_order()
+
+  claim result.limit > 0 and @allows(result)
+
   urgent = @urgent.first else return Choice { is_urgent: false }
   other = @others.first else return Choice { is_urgent: true }
   if urgent.is_in_first_turn() { return Choice { is_urgent: true } }
@@ -31,9 +39,15 @@ fn Lanes.choose(self) -> Choice {
 }
 
 // These two go in no particular order.
-fn Lanes.reports(self) -> List<Report> { @urgent.reports() + @others.reports() }
+fn Lanes.reports(self) -> List<Report> {
+  claim result == @items().map(job => job.report())
+
+  @urgent.reports() + @others.reports()
+}
 
 fn Lanes.into_list(take self) -> List<Job> {
+  claim identical(result, (old self).items())
+
   Lanes { urgent, others } = take self
   urgent.into_list() + others.into_list()
 }
@@ -50,6 +64,10 @@ type Lane { first: Job? = none, rest: Heap<Job> = Heap() }
 fn Lane.is_empty(self) -> Bool { @first is none }
 
 fn Lane.push(edit self, take job: Job) {
+  proved require @is_in_order()
+
+  claim @is_in_order() and is_permutation(@items(), (old self).items() + [old job])
+
   if edit @first is some(first) {
     @rest.push(if goes_before(job, first) { replace(edit first, job) } else { job }, goes_before)
   } else {
@@ -57,10 +75,21 @@ fn Lane.push(edit self, take job: Job) {
   }
 }
 
-fn Lane.drop_first(edit self) { @first = @rest.pop(goes_before) }
+fn Lane.drop_first(edit self) {
+  proved require is_heap(@rest.items(), goes_before)
+
+  claim @is_in_order() and is_permutation(@items(), old @rest.items())
+
+  @first = @rest.pop(goes_before)
+}
 
 // Moves the first job to its place, which may be further back once it has ended a turn.
 fn Lane.reorder(edit self) {
+  proved require @first is not none, is_heap(@rest.items(), goes_before)
+
+  claim @is_in_order() and is_permutation(@items(), (old self).items())
+
+  proof heap_root_is_minimum(@rest.items(), goes_before)
   if @first is some(first) and @rest.peek() is some(second) and goes_before(second, first) {
     job = @first.take() else never
     @first = @rest.replace_first(job, goes_before)
@@ -68,17 +97,33 @@ fn Lane.reorder(edit self) {
 }
 
 // How many steps a rival that has had `steps` can take under the ceilings of all the jobs but the
-// first. It may fall short of the most, but it's positive if the rival can take any. No job may be
-// in its first turn.
+// first. It may fall short of the most, but it's positive if the rival can take any.
 fn Lane.room_behind_first(self, steps: Int) -> Int {
+  proved require 0 <= steps, is_heap(@rest.items(), goes_before)
+  proved require every job in @rest.items() { not job.is_in_first_turn() }
+
+  claim if result > 0 {
+    every job in @rest.items() { steps + result <= job.steps() + job.turn_size }
+  } else {
+    any job in @rest.items() { job.steps() + job.turn_size <= steps }
+  }
+
+  proof heap_root_is_minimum(@rest.items(), goes_before)
   second = @rest.peek() else return max_steps
 
   // No ceiling is below the second job's `turn_end`. Unless its turn was cut short, that's also its
   // own ceiling, so there's seldom any need to search.
   if steps < second.turn_end { return second.turn_end - steps }
   if steps >= second.ceiling() { return 0 }
-  lowest = @rest.unordered().min_by(job => job.ceiling()) else never
-  lowest.ceiling() - steps
+  var lowest = second.ceiling()
+  for at, job in @rest.unordered() {
+    invariant every each in @rest.items()[..at] { lowest <= each.steps() + each.turn_size }
+    invariant any each in @rest.items() { lowest == each.steps() + each.turn_size }
+
+    lowest = min(lowest, job.ceiling())
+  }
+
+  lowest - steps
 }
 
 fn Lane.reports(self) -> List<Report> {
@@ -108,6 +153,23 @@ spec fn Lanes.is_in_order(self) -> Bool {
     and @others.is_in_order()
     and (every job in @urgent.items() { job.is_urgent })
     and every job in @others.items() { not job.is_urgent }
+}
+
+// Whether the chosen job may take every step up to the limit. One that isn't urgent only may while
+// the first urgent job is held back.
+spec fn Lanes.allows(self, choice: Choice) -> Bool {
+  urgent = @urgent.first else return not choice.is_urgent
+  if urgent.is_in_first_turn() { return choice.is_urgent }
+  if choice.is_urgent {
+    return every job in @others.items() {
+      not job.is_in_first_turn() and urgent.steps() + choice.limit <= job.steps() + job.turn_size
+    }
+  }
+
+  other = @others.first else return false
+  other.is_in_first_turn()
+    or other.steps() + choice.limit - 1 + other.turn_size <= urgent.steps()
+    or any job in @others.rest.items() { job.steps() + job.turn_size <= urgent.steps() }
 }
 
 spec fn Lane.items(self) -> [Job] {

@@ -98,6 +98,16 @@ proof fn true_reports_are_unique(a: [Report], b: [Report], starts: [Decoder]) {
   claim a == b
 }
 
+// If every waiting frame is urgent, a budget is shared just as if none were. The same frames finish
+// in the same order, and the rest have had the same steps.
+pub proof fn shared_urgency_makes_no_difference(plan: Rota, budget: Int) {
+  require plan.is_all_urgent()
+
+  claim identical(plan.after(budget).without_urgency(), plan.without_urgency().after(budget))
+
+  rota.steps_ignore_shared_urgency(plan, budget)
+}
+
 // However a stream is cut into pieces, a receiver queues the same frames with the same ids, and has
 // the same pass and the same plan for later calls to follow.
 pub fn cutting_a_stream_makes_no_difference(

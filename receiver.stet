@@ -119,6 +119,9 @@ pub fn Receiver.run(edit self, budget: Size) -> List<ReceiverReport> {
   claim @queue.plan.puts_first_turns_first_since(old @queue.plan)
   claim @queue.plan.is_fair_since(old @queue.plan)
 
+  // While an urgent frame is in its first turn, only urgent frames take steps.
+  claim @queue.plan.puts_urgent_frames_first_since(old @queue.plan)
+
   finished = see_off(edit @origins, @queue.run(budget))
   @free_spare_places()
   finished
@@ -266,8 +269,11 @@ internal spec fn with_frames(
 ) -> Rota {
   last = min(starts.size, added.size) - 1
   if last < 0 { return plan }
-  with_frames(plan, starts[..last], added[..last], steps_per_bit)
-    .with_frame(starts[last].search, steps_per_bit * added[last].soft.size / 2)
+  with_frames(plan, starts[..last], added[..last], steps_per_bit).with_frame(
+    starts[last].search,
+    steps_per_bit * added[last].soft.size / 2,
+    added[last].is_urgent,
+  )
 }
 
 // Whether just these frames have left, and each has one true report. Every step is accounted for,

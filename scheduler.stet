@@ -29,6 +29,7 @@ pub type StepsPerBit = u16 where it >= 1
 type Job { id: Size, is_urgent: Bool, turn_size: Int, turn_end: Int, decoder: Decoder }
   claim 0 < @turn_size <= @turn_end
     and 0 <= @decoder.effort().steps < @turn_end <= @decoder.effort().steps + @turn_size
+  claim @decoder.effort().steps <= max_steps
   claim (@turn_end == @turn_size) == (@decoder.effort().steps < @turn_size)
 
 pub type Scheduler {
@@ -51,7 +52,7 @@ pub type Scheduler {
   claim 0 <= @spent and @spent == @plan.spent and @starts.size == @next_id
   claim every job in @waiting.items() { job.has_come_from(@starts) }
   claim @waiting.is_in_order() and agree(@waiting.items(), @plan.slots, @starts)
-  claim every pub method except [add] { identical(@starts, old @starts) }
+  claim every pub method except [add, add_frame] { identical(@starts, old @starts) }
   claim every pub method { @steps_per_bit == old @steps_per_bit }
 
 pub fn Scheduler.new(steps_per_bit: StepsPerBit = 4) -> Scheduler {
@@ -75,7 +76,10 @@ pub fn Scheduler.add(edit self, code: Code, metric: Metric, soft: [i8]) -> Size 
   }
 
   claim if succeeds {
-    identical(@plan, (old @plan).with_frame(@starts[result].search, @steps_per_bit * soft.size / 2))
+    identical(
+      @plan,
+      (old @plan).with_frame(@starts[result].search, @steps_per_bit * soft.size / 2, false),
+    )
   }
 
   claim if fails { identical(self, old self) }
@@ -104,7 +108,10 @@ internal fn Scheduler.add_frame(
   }
 
   claim if succeeds {
-    identical(@plan, (old @plan).with_frame(@starts[result].search, @steps_per_bit * soft.size / 2))
+    identical(
+      @plan,
+      (old @plan).with_frame(@starts[result].search, @steps_per_bit * soft.size / 2, is_urgent),
+    )
   }
 
   claim if fails { identical(self, old self) }
@@ -117,7 +124,7 @@ internal fn Scheduler.add_frame(
   turn_size = Int(@steps_per_bit) * (soft.size / 2)
   @next_id += 1
   @starts = proof_only(@starts + [decoder])
-  @plan = proof_only(@plan.with_frame(decoder.search, turn_size))
+  @plan = proof_only(@plan.with_frame(decoder.search, turn_size, is_urgent))
   job = Job { id, is_urgent, turn_size, turn_end: turn_size, decoder }
   spec added = job
   @waiting.push(job)
@@ -158,8 +165,11 @@ pub fn Scheduler.run(edit self, budget: Size) -> List<Report> {
   claim @plan.puts_first_turns_first_since(old @plan)
 
   // No frame is run more than one of a waiting frame's turns ahead of it, except that a first turn
-  // may pass a frame that has had its own.
+  // may pass a frame that has had its own, and an urgent first turn may pass one that isn't urgent.
   claim @plan.is_fair_since(old @plan)
+
+  // While an urgent frame is in its first turn, only urgent frames take steps.
+  claim @plan.puts_urgent_frames_first_since(old @plan)
 
   proof slots_are_valid(@waiting.items(), @plan, @starts)
   proof rota.is_fair(@plan, budget)
@@ -177,11 +187,11 @@ pub fn Scheduler.run(edit self, budget: Size) -> List<Report> {
     invariant @plan.finished == old @plan.finished + progress(finished)
     decreases left
 
-    spec jobs = @waiting.items()
+    spec lanes = @waiting
     choice = @waiting.choose()
     edit lane = if choice.is_urgent { @waiting.urgent } else { @waiting.others }
-    spec others = lane.rest.items()
     edit job = lane.first else break
+    spec before = job
     taken = job.take_turn(min(left, choice.limit))
     spec turned = job
     left -= taken
@@ -193,7 +203,7 @@ pub fn Scheduler.run(edit self, budget: Size) -> List<Report> {
       lane.reorder()
     }
 
-    proof a_pass_follows_the_rota(jobs, others, turned, @waiting.items(), @plan, @starts)
+    proof a_pass_follows_the_rota(lanes, choice, before, turned, @waiting, @plan, @starts)
     proof rota.budgets_add_up(old @plan, budget - left - taken, taken)
     @plan = proof_only(@plan.after(taken))
   }
@@ -288,7 +298,11 @@ internal fn Scheduler.shrink_to_fit(edit self) {
 fn Job.is_in_first_turn(self) -> Bool { @turn_end == @turn_size }
 
 // No rival's later turn may take it beyond this many steps while the job waits.
-fn Job.ceiling(self) -> Int { @steps() + @turn_size }
+fn Job.ceiling(self) -> Int {
+  proved require not @is_in_first_turn()
+
+  @steps() + @turn_size
+}
 
 // Runs the rest of the job's turn, or `limit` steps if that's less. Returns the steps that it took.
 fn Job.take_turn(edit self, limit: Size) -> Size {

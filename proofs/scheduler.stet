@@ -16,14 +16,123 @@ spec fn agree(jobs: [Job], slots: [Slot?], starts: [Decoder]) -> Bool {
 
 spec fn Job.slot(self, starts: [Decoder]) -> Slot? {
   start = try starts.get(@id)
-  Slot { start: start.search, turn_size: @turn_size, turn_end: @turn_end, steps: @steps() }
+  Slot {
+    start: start.search,
+    is_urgent: @is_urgent,
+    turn_size: @turn_size,
+    turn_end: @turn_end,
+    steps: @steps(),
+  }
 }
 
-proof fn the_first_job_is_next(job: Job, jobs: [Job], plan: Rota, starts: [Decoder]) {
-  require agree(jobs, plan.slots, starts), jobs.size > 0, identical(job, jobs[0])
-  require is_minimum(job, jobs, goes_before)
+spec fn Lanes.lane(self, is_urgent: Bool) -> Lane {
+  if is_urgent { @urgent } else { @others }
+}
 
-  claim plan.is_next(job.id) and identical(plan.slots[job.id], job.slot(starts))
+// All the jobs but the first of this lane.
+spec fn Lanes.without_first(self, is_urgent: Bool) -> [Job] {
+  @lane(is_urgent).rest.items() + @lane(not is_urgent).items()
+}
+
+proof fn a_slot_has_its_job(jobs: [Job], slots: [Slot?], starts: [Decoder], id: Int) {
+  require agree(jobs, slots, starts), 0 <= id < slots.size, slots[id] is not none
+
+  claim any job in jobs { job.id == id and identical(slots[id], job.slot(starts)) }
+
+  unfold agree(jobs, slots, starts)
+  count_range(jobs, job => job.id == id)
+}
+
+proof fn a_first_job_is_first_of_its_sort(lanes: Lanes, job: Job, plan: Rota, starts: [Decoder]) {
+  require agree(lanes.items(), plan.slots, starts), lanes.is_in_order()
+  require identical(lanes.lane(job.is_urgent).first, some(job))
+
+  claim plan.is_first_of_its_sort(job.id) and identical(plan.slots[job.id], job.slot(starts))
+
+  unfold agree(lanes.items(), plan.slots, starts)
+  prove every other in 0..plan.slots.size {
+    if plan.slots[other] is not none and plan.is_urgent(other) == job.is_urgent {
+      not plan.goes_before(other, job.id)
+    }
+  } by {
+    a_slot_has_its_job(lanes.items(), plan.slots, starts, other)
+  }
+}
+
+proof fn the_chosen_job_stays_next(
+  lanes: Lanes,
+  choice: Choice,
+  job: Job,
+  taken: Int,
+  plan: Rota,
+  starts: [Decoder],
+) {
+  require agree(lanes.items(), plan.slots, starts), lanes.is_in_order(), lanes.allows(choice)
+  require identical(lanes.lane(choice.is_urgent).first, some(job))
+  require taken <= choice.limit, job.steps() + taken <= job.turn_end
+
+  claim plan.stays_next(job.id, taken) and identical(plan.slots[job.id], job.slot(starts))
+
+  a_first_job_is_first_of_its_sort(lanes, job, plan, starts)
+  if job.slot(starts) is some(slot) {
+    prove every more in 0..taken {
+      plan.with_steps(job.id, slot, slot.steps + more).is_next(job.id)
+    } by {
+      the_chosen_job_is_next(lanes, choice, job, slot, more, plan, starts)
+    }
+  }
+}
+
+proof fn the_chosen_job_is_next(
+  lanes: Lanes,
+  choice: Choice,
+  job: Job,
+  slot: Slot,
+  more: Int,
+  plan: Rota,
+  starts: [Decoder],
+) {
+  require agree(lanes.items(), plan.slots, starts), lanes.is_in_order(), lanes.allows(choice)
+  require identical(lanes.lane(choice.is_urgent).first, some(job)),
+    identical(job.slot(starts), some(slot))
+  require 0 <= more < choice.limit, job.steps() + more < job.turn_end
+
+  spec later = plan.with_steps(job.id, slot, slot.steps + more)
+
+  claim later.is_next(job.id)
+
+  a_first_job_is_first_of_its_sort(lanes, job, plan, starts)
+  prove job.is_urgent == choice.is_urgent
+  prove later.is_first_of_its_sort(job.id)
+  unfold agree(lanes.items(), plan.slots, starts)
+  if choice.is_urgent {
+    prove every other in 0..plan.slots.size {
+      if plan.slots[other] is some(waiting) and not waiting.is_urgent {
+        Slot { ..slot, steps: slot.steps + more }.may_pass(waiting)
+      }
+    } by {
+      a_slot_has_its_job(lanes.items(), plan.slots, starts, other)
+    }
+  } else if lanes.urgent.first is some(urgent) {
+    a_first_job_is_first_of_its_sort(lanes, urgent, plan, starts)
+    prove every other in 0..plan.slots.size {
+      if later.is_urgent(other) and later.is_first_of_its_sort(other) { other == urgent.id }
+    }
+
+    popping_empties_a_slot(job, lanes.items(), lanes.without_first(false), plan.slots, starts)
+    unfold agree(lanes.without_first(false), plan.slots.with_item_at(job.id, none), starts)
+    prove every behind in lanes.others.rest.items() {
+      behind.id < later.slots.size and identical(later.slots[behind.id], behind.slot(starts))
+    }
+
+    prove not later.may_go_ahead(urgent.id)
+  } else {
+    prove every other in 0..plan.slots.size {
+      if plan.slots[other] is not none { not plan.is_urgent(other) }
+    } by {
+      a_slot_has_its_job(lanes.items(), plan.slots, starts, other)
+    }
+  }
 }
 
 proof fn popping_empties_a_slot(
@@ -72,6 +181,7 @@ proof fn giving_up_empties_slots(
 // Whether this is `before` after some or all of its turn. Only a whole turn starts a new one.
 spec fn Job.has_had_a_turn_since(self, before: Job) -> Bool {
   @id == before.id
+    and @is_urgent == before.is_urgent
     and @turn_size == before.turn_size
     and before.steps() < @steps() <= before.turn_end
     and @turn_end
@@ -81,7 +191,8 @@ spec fn Job.has_had_a_turn_since(self, before: Job) -> Bool {
 
 proof fn a_turn_follows_the_rota(before: Job, job: Job, plan: Rota, starts: [Decoder]) {
   require before.has_come_from(starts), job.has_had_a_turn_since(before)
-  require plan.is_next(job.id), identical(plan.slots[job.id], before.slot(starts))
+  require plan.stays_next(job.id, job.steps() - before.steps()),
+    identical(plan.slots[job.id], before.slot(starts))
 
   spec later = plan.after(job.steps() - before.steps())
 
@@ -101,29 +212,36 @@ proof fn a_turn_follows_the_rota(before: Job, job: Job, plan: Rota, starts: [Dec
   if before.slot(starts) is some(slot) { rota.a_turn_is_single_steps(plan, job.id, slot, taken) }
 }
 
-// One pass of the loop in `run`. It pops the first of `jobs` and leaves `others`, and that job's
-// turn makes it `turned`. Then it's pushed back unless it has finished, which leaves `later_jobs`.
+// One pass of the loop in `run`. The chosen lane's first job takes some steps, which make it
+// `turned`. Then it leaves if it has finished, or else moves to its place, which gives
+// `later_lanes`.
 proof fn a_pass_follows_the_rota(
-  jobs: [Job],
-  others: [Job],
+  lanes: Lanes,
+  choice: Choice,
+  before: Job,
   turned: Job,
-  later_jobs: [Job],
+  later_lanes: Lanes,
   plan: Rota,
   starts: [Decoder],
 ) {
-  require agree(jobs, plan.slots, starts), jobs.size > 0, is_minimum(jobs[0], jobs, goes_before)
-  require is_permutation(others + [jobs[0]], jobs)
-  require jobs[0].has_come_from(starts), turned.has_had_a_turn_since(jobs[0])
-  require if turned.decoder.is_finished() {
-    identical(later_jobs, others)
-  } else {
-    is_permutation(later_jobs, others + [turned])
-  }
-
-  spec taken = turned.steps() - jobs[0].steps()
+  spec jobs = lanes.items()
+  spec later_jobs = later_lanes.items()
+  spec lane = lanes.lane(choice.is_urgent)
+  spec taken = turned.steps() - before.steps()
   spec has_left = turned.decoder.is_finished()
   spec later = plan.after(taken)
 
+  require agree(jobs, plan.slots, starts), lanes.is_in_order(), lanes.allows(choice)
+  require identical(lane.first, some(before)), before.has_come_from(starts)
+  require turned.has_had_a_turn_since(before), taken <= choice.limit
+  require identical(later_lanes.lane(not choice.is_urgent), lanes.lane(not choice.is_urgent))
+  require later_lanes.lane(choice.is_urgent).is_in_order()
+  require is_permutation(
+    later_lanes.lane(choice.is_urgent).items(),
+    if has_left { lane.rest.items() } else { lane.rest.items() + [turned] },
+  )
+
+  claim later_lanes.is_in_order()
   claim turned.has_come_from(starts) and agree(later_jobs, later.slots, starts)
   claim later.spent == plan.spent + taken
   claim later.finished
@@ -140,9 +258,15 @@ proof fn a_pass_follows_the_rota(
       == jobs.count(job => job.id == id)
   }
 
-  the_first_job_is_next(jobs[0], jobs, plan, starts)
-  popping_empties_a_slot(jobs[0], jobs, others, plan.slots, starts)
-  a_turn_follows_the_rota(jobs[0], turned, plan, starts)
+  others = lanes.without_first(choice.is_urgent)
+  prove is_permutation(others + [before], jobs)
+  prove is_permutation(later_jobs, if has_left { others } else { others + [turned] })
+  prove jobs.sum(job => job.steps()) == others.sum(job => job.steps()) + before.steps()
+  prove later_jobs.sum(job => job.steps())
+    == others.sum(job => job.steps()) + (if has_left { 0 } else { turned.steps() })
+  the_chosen_job_stays_next(lanes, choice, before, taken, plan, starts)
+  popping_empties_a_slot(before, jobs, others, plan.slots, starts)
+  a_turn_follows_the_rota(before, turned, plan, starts)
   emptied = plan.slots.with_item_at(turned.id, none)
   if not has_left {
     pushing_fills_a_slot(turned, others, later_jobs, emptied, starts)
@@ -168,7 +292,7 @@ proof fn adding_fills_a_new_slot(
   require agree(jobs, plan.slots, starts), is_permutation(later_jobs, jobs + [job])
   require job.id == starts.size, job.steps() == 0, job.turn_end == job.turn_size
 
-  spec later = plan.with_frame(job.decoder.search, job.turn_size)
+  spec later = plan.with_frame(job.decoder.search, job.turn_size, job.is_urgent)
   spec later_starts = starts + [job.decoder]
 
   claim agree(later_jobs, later.slots, later_starts)
