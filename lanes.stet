@@ -89,7 +89,6 @@ fn Lane.reorder(edit self) {
 
   claim @is_in_order() and is_permutation(@items(), (old self).items())
 
-  proof heap_root_is_minimum(@rest.items(), goes_before)
   if @first is some(first) and @rest.peek() is some(second) and goes_before(second, first) {
     job = @first.take() else never
     @first = @rest.replace_first(job, goes_before)
@@ -108,7 +107,6 @@ fn Lane.room_behind_first(self, steps: Int) -> Int {
     any job in @rest.items() { job.steps() + job.turn_size <= steps }
   }
 
-  proof heap_root_is_minimum(@rest.items(), goes_before)
   second = @rest.peek() else return max_steps
 
   // No ceiling is below the second job's `turn_end`. Unless its turn was cut short, that's also its
@@ -116,8 +114,7 @@ fn Lane.room_behind_first(self, steps: Int) -> Int {
   if steps < second.turn_end { return second.turn_end - steps }
   if steps >= second.ceiling() { return 0 }
   var lowest = second.ceiling()
-  for at, job in @rest.unordered() {
-    invariant every each in @rest.items()[..at] { lowest <= each.steps() + each.turn_size }
+  for job in @rest.unordered() {
     invariant any each in @rest.items() { lowest == each.steps() + each.turn_size }
 
     lowest = min(lowest, job.ceiling())

@@ -268,10 +268,7 @@ internal proof fn a_turn_is_single_steps(rota: Rota, id: Int, slot: Slot, taken:
 
   claim identical(rota.after(taken), rota.given(id, taken))
 
-  prove rota.with_steps(id, slot, slot.steps + (taken - 1)).is_next(id)
-
   if taken == 1 {
-    prove identical(rota.after(0), rota)
     a_step_goes_to_the_next(rota, id)
   } else {
     a_turn_is_single_steps(rota, id, slot, taken - 1)
@@ -299,15 +296,8 @@ proof fn a_step_ignores_shared_urgency(rota: Rota) {
   claim identical(rota.stepped().without_urgency(), plain.stepped())
   claim rota.stepped().is_all_urgent()
 
-  prove every id in 0..rota.slots.size {
-    every other in 0..rota.slots.size {
-      rota.goes_before(other, id) == plain.goes_before(other, id)
-    }
-  }
-
   prove every id in 0..rota.slots.size { rota.is_next(id) == plain.is_next(id) }
   if range_list(0, rota.slots.size).find_where(id => rota.is_next(id)) is some(id) {
-    a_step_goes_to_the_next(rota, id)
     a_step_goes_to_the_next(plain, id)
     prove identical(rota.given(id, 1).without_urgency(), plain.given(id, 1))
   }

@@ -38,9 +38,6 @@ proof fn a_slot_has_its_job(jobs: [Job], slots: [Slot?], starts: [Decoder], id: 
   require agree(jobs, slots, starts), 0 <= id < slots.size, slots[id] is not none
 
   claim any job in jobs { job.id == id and identical(slots[id], job.slot(starts)) }
-
-  unfold agree(jobs, slots, starts)
-  count_range(jobs, job => job.id == id)
 }
 
 proof fn a_first_job_is_first_of_its_sort(lanes: Lanes, job: Job, plan: Rota, starts: [Decoder]) {
@@ -49,7 +46,6 @@ proof fn a_first_job_is_first_of_its_sort(lanes: Lanes, job: Job, plan: Rota, st
 
   claim plan.is_first_of_its_sort(job.id) and identical(plan.slots[job.id], job.slot(starts))
 
-  unfold agree(lanes.items(), plan.slots, starts)
   prove every other in 0..plan.slots.size {
     if plan.slots[other] is not none and plan.is_urgent(other) == job.is_urgent {
       not plan.goes_before(other, job.id)
@@ -73,7 +69,6 @@ proof fn the_chosen_job_stays_next(
 
   claim plan.stays_next(job.id, taken) and identical(plan.slots[job.id], job.slot(starts))
 
-  a_first_job_is_first_of_its_sort(lanes, job, plan, starts)
   if job.slot(starts) is some(slot) {
     prove every more in 0..taken {
       plan.with_steps(job.id, slot, slot.steps + more).is_next(job.id)
@@ -262,8 +257,6 @@ proof fn a_pass_follows_the_rota(
   prove is_permutation(others + [before], jobs)
   prove is_permutation(later_jobs, if has_left { others } else { others + [turned] })
   prove jobs.sum(job => job.steps()) == others.sum(job => job.steps()) + before.steps()
-  prove later_jobs.sum(job => job.steps())
-    == others.sum(job => job.steps()) + (if has_left { 0 } else { turned.steps() })
   the_chosen_job_stays_next(lanes, choice, before, taken, plan, starts)
   popping_empties_a_slot(before, jobs, others, plan.slots, starts)
   a_turn_follows_the_rota(before, turned, plan, starts)
