@@ -127,7 +127,13 @@ pub fn decode_all(code: Code, metric: Metric, frames: [List<i8>], budget: Size) 
   spec plan = queue.plan
   var reports = queue.run(budget)
   spec finished = reports
+  spec was_idle = queue.is_idle()
   dropped = queue.give_up()
+
+  // Frames are only dropped if `run` used the whole budget, and the reports account for all of it.
+  prove if was_idle { dropped.size == 0 }
+  prove scheduler.total_steps(finished) + scheduler.total_steps(dropped) == queue.spent
+  prove if dropped.size > 0 { queue.spent == budget }
   proof scheduler.a_batch_is_fair(
     plan,
     frames.map(soft => 2 * soft.size),
@@ -136,5 +142,6 @@ pub fn decode_all(code: Code, metric: Metric, frames: [List<i8>], budget: Size) 
     dropped,
   )
   reports.append(dropped)
+  prove reports.sum(report => report.effort.steps) == queue.spent
   reports
 }

@@ -11,6 +11,8 @@ fn Lanes.push(edit self, take job: Job) {
   proved require @is_in_order()
 
   claim @is_in_order() and is_permutation(@items(), (old self).items() + [old job])
+  claim @items().sum(each => each.steps())
+    == (old self).items().sum(each => each.steps()) + (old job).steps()
 
   if job.is_urgent { @urgent.push(job) } else { @others.push(job) }
 }
@@ -40,16 +42,24 @@ fn Lanes.choose(self) -> Choice {
 
 // These two go in no particular order.
 fn Lanes.reports(self) -> List<Report> {
+  proved require @is_in_order()
+
   claim result == @items().map(job => job.report())
 
-  @urgent.reports() + @others.reports()
+  var reports = @others.reports()
+  if not @urgent.is_empty() { reports.append(@urgent.reports()) }
+  reports
 }
 
 fn Lanes.into_list(take self) -> List<Job> {
+  proved require @is_in_order()
+
   claim identical(result, (old self).items())
 
   Lanes { urgent, others } = take self
-  urgent.into_list() + others.into_list()
+  var jobs = others.into_list()
+  if not urgent.is_empty() { jobs.append(urgent.into_list()) }
+  jobs
 }
 
 fn Lanes.shrink_to_fit(edit self) {
@@ -124,9 +134,13 @@ fn Lane.room_behind_first(self, steps: Int) -> Int {
 }
 
 fn Lane.reports(self) -> List<Report> {
-  var reports = @rest.unordered().map(job => job.report())
-  if @first is some(first) { reports.push(first.report()) }
-  reports
+  first = @first else return []
+  rest = @rest.unordered()
+  List.filled_by(rest.size + 1, at => if at < rest.size {
+    rest[at].report()
+  } else {
+    first.report()
+  })
 }
 
 fn Lane.into_list(take self) -> List<Job> {
@@ -143,7 +157,7 @@ fn goes_before(a: Job, b: Job) -> Bool {
 
 // The claims use these definitions, which are never compiled.
 
-spec fn Lanes.items(self) -> [Job] { @urgent.items() + @others.items() }
+spec fn Lanes.items(self) -> [Job] { @others.items() + @urgent.items() }
 
 spec fn Lanes.is_in_order(self) -> Bool {
   @urgent.is_in_order()

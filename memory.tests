@@ -121,6 +121,16 @@ test "urgent frames and others allocate nothing while they share their later tur
   expect sim.bytes_allocated(() => { _ = queue.run(50_000) }) == 0 and queue.spent == 50_000
 }
 
+test "giving up doesn't copy the frames that stay, whether or not they're urgent" {
+  var queue = Scheduler.new()
+  sample = hopeless(1000)
+  for is_urgent in [false, false, true, true] {
+    _ = queue.add_frame(layland_lushbaugh, sample.metric, sample.soft, is_urgent)
+  }
+
+  expect sim.bytes_allocated(() => { _ = queue.give_up(1) }) < bytes_per_soft_bit * sample.soft.size
+}
+
 test "a crowd of frames leaves nothing behind in a receiver, not even spare places" {
   is_urgent = each(false, true)
   var crowded = seasoned_receiver(is_urgent), quiet = seasoned_receiver(is_urgent)

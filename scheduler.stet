@@ -240,6 +240,7 @@ pub fn Scheduler.give_up(edit self, min_steps: Size = 0) -> List<Report> {
   claim @spent == old @spent
   claim total_steps(result) + @waiting_steps() == (old self).waiting_steps()
   claim if min_steps == 0 { @is_idle() }
+  claim if (old self).is_idle() { result.is_empty() }
   claim result.size + @waiting.items().size == old @waiting.items().size
   claim every id: Int {
     times_reported(result, id) + @times_waiting(id) == (old self).times_waiting(id)
