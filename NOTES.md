@@ -21,4 +21,3 @@ Rules 1 to 7 hold for a Receiver just as they do for a Scheduler.
 ## Other rules
 - A search that reaches the end with a bad checksum is over. It doesn't try other paths, since each try would be another chance for noise to pass the checksum.
 - When both branches score the same, the search tries 0 first.
-- A kind is only urgent if I say so. An urgent frame goes ahead of those that aren't, even in the middle of their turns, as far as rule 5 allows. Urgent frames keep the usual order among themselves, and so do the others.

@@ -79,6 +79,17 @@ It prints:
 
 In simulations at 60 percent, the usual word was missed about once in 90 times at 0.5 dB, once in 250 at 1 dB, and never in 10,000 at 2 dB. It matched falsely about once in 6 million soft bits of noise, and once in 2 million of clean random bits. Its first four bytes matched noise once in 4,500, and its first two once in 90. A false frame is as large as a real one, and a frame's own bits can match too. So give a kind with a megabyte of telemetry a longer word, or each of its beacons may start several false frames of 200 MB.
 
+## Urgent kinds
+Short frames usually have their turns first, so a tight budget may never reach a long one. If that's the one that you need during the pass, mark its kind as urgent:
+
+    short = fano.Kind.new([0x1a, 0xcf, 0xfc, 0x1d], 8, 80)
+    health = fano.Kind.new(fano.usual_sync_word, 200, is_urgent: true)
+    var receiver = fano.Receiver.new(fano.layland_lushbaugh, [short, health])
+
+A health frame then has its first turn before any short frame takes another step, even one that's partway through a turn. That's enough for a frame that's heard well. Any number of kinds may be urgent. It changes only the order of the work, and not a frame's id, its outcome or the effort that it takes to finish.
+
+**The limit.** A stubborn urgent frame can't starve the others. After its first turn it waits for theirs, and then it leads by at most one of their turns. If faint urgent frames need longer to themselves, raise `steps_per_bit`. Each false match of an urgent kind also gets a whole first turn ahead of the others, so give such a kind a good sync word.
+
 ## The calls
 | Call | What it does |
 |-|-|
@@ -89,7 +100,7 @@ In simulations at 60 percent, the usual word was missed about once in 90 times a
 | `decode_all(code, metric, frames, budget)` | Decodes a batch, and gives one `Report` for each frame. Finished frames come first, in the order that they finished, and then the unfinished ones, in order of their ids. If any frame has an impossible size, the whole call fails. |
 | `Scheduler.new(steps_per_bit = 4)` | For frames that keep arriving. `add(code, metric, soft)` queues one, and `run(budget)` returns those that finish. The rest stay paused, where `unfinished()` lists them and `give_up(min_steps = 0)` drops them. `spent` is the total of steps, and `next_id` is how many frames were added. |
 | `Decoder.new(code, metric, soft)` | One frame by itself, with `run(limit)`, `outcome()` and `effort()`. |
-| `Kind.new(sync_word, telemetry_size, percent = 60)` | A kind of frame to listen for. It has a sync word of 2 to 32 bytes, such as `usual_sync_word`, 1 to 1,048,576 bytes of telemetry, and a match of 1 to 100 percent. Anything else fails with `BadSetup`. |
+| `Kind.new(sync_word, telemetry_size, percent = 60, is_urgent = false)` | A kind of frame to listen for. It has a sync word of 2 to 32 bytes, such as `usual_sync_word`, 1 to 1,048,576 bytes of telemetry, and a match of 1 to 100 percent. Anything else fails with `BadSetup`. |
 | `Receiver.new(code, kinds, spacing = 4, steps_per_bit = 4)` | For a stream. Kinds are numbered from 0, and having none fails with `BadSetup`. `feed(soft)` hears a piece of any size, and `end_pass()` ends the pass. Neither takes a step. `run`, `unfinished`, `give_up` and `is_idle` are as a Scheduler's, with one budget for all kinds, and the counts are `spent()` and `next_id()`. Beside its id, outcome and effort, a `ReceiverReport` has its frame's `kind`, `position`, `level`, `is_upside_down` and `is_cut_short`. |
 
 - **A frame** is the telemetry, its big-endian CRC-32, and a tail of zeros that's one shorter than the constraint length. Bytes go highest bit first. Only a Receiver finds where a frame starts. A frame with no telemetry can't be decoded: `encode` and `frame_size` answer for one, but under every code its size is refused with `BadFrameSize`, like any other impossible size.
@@ -97,8 +108,9 @@ In simulations at 60 percent, the usual word was missed about once in 90 times a
 - **A metric** has to be built for about the channel that its frames were heard on. With `Channel.at_db(-6.0)`'s, or with soft bits an eighth of the amplitude that it expects, even a frame with no errors may never finish.
 - **A step** is one move: forward a bit, back a bit, or lowering the threshold. A clean frame takes one for each bit. Setting a frame up and testing its checksum take time in proportion to its length, and aren't charged to the budget.
 - **A budget**, or a Decoder's limit, is a `Size`, from 0 to 2^56. For no limit, pass `Size.largest()`. A number outside that range, such as `max_steps`, either won't compile or panics.
-- **A turn** is `steps_per_bit` steps for each bit of the frame, and a frame is in its first turn until it has had that many. While any waiting frame is in its first turn, every step goes to such a frame, even if another is partway through a later turn, which it resumes afterwards. Among frames in their first turn, or among the rest if there are none, a step goes to the one that will have had the fewest by the end of its turn, and a tie goes to the one that was added first. So short frames have their first turns before long ones.
-- **First turns need room.** A budget that's too small for the first turns of the frames that arrive can leave others waiting. A long frame of noise gets its whole first turn before a short faint frame has a second, and a long frame's first turn waits for those of shorter frames.
+- **A turn** is `steps_per_bit` steps for each bit of the frame, and a frame is in its first turn until it has had that many. While any waiting frame is in its first turn, every step goes to such a frame, even if another is partway through a later turn, which it resumes afterwards. Among frames in their first turn, or among the rest if there are none, a step goes to the one that will have had the fewest by the end of its turn, and a tie goes to the one that was added first. So short frames have their first turns before long ones. That's the whole rule unless a Receiver has both urgent frames and others waiting.
+- **An urgent frame** is any frame of an urgent kind, even if it's upside down or cut short. Urgent frames keep that order among themselves, and so do the others. A step goes to the first urgent frame, unless that has had its first turn and is held. It's held while any frame is in its first turn, or if the step would put it ahead of a waiting frame by more than one of that frame's turns. Then the step goes to the first frame that isn't urgent. A turn that's interrupted keeps its size, and is resumed afterwards. `unfinished` and `give_up` take no notice of urgency.
+- **First turns need room.** A budget that's too small for the first turns of the frames that arrive can leave others waiting. A long frame of noise gets its whole first turn before a short faint frame has a second, and a long frame's first turn waits for those of shorter frames, unless it's urgent and they aren't.
 - **A match** is any N soft bits in a row, for a sync word of N bits, where Q isn't 0 and 10,000 × S² is at least percent² × N × Q. S is their sum, with those negated where the word has a 0, and Q is the sum of their squares. Every match starts a frame, even inside another. If S is negative, the frame is upside down, and its soft bits are negated for decoding, with -128 becoming 127.
 - **A level** is the mean absolute value of a frame's nonzero soft bits as they were heard, sync word included. The frame is decoded with the metric for that amplitude, and noise of 0.8 times that.
 - **A position** counts the soft bits that were fed before a frame's sync word, in all passes.
@@ -113,7 +125,7 @@ bench/main.stet gave these for 1,000 frames of 64 bytes at each strength, with u
 | Recovered | 34.6% | 77.4% | 95.0% | 99.8% | 100% | 100% |
 | Mean steps | 734,704 | 326,123 | 89,556 | 14,544 | 1,469 | 626 |
 
-A step took about 9 ns on one core of a Xeon. A waiting frame holds 12 bytes for each soft bit, so a frame with a megabyte of telemetry holds about 200 MB. Its place in the queue takes up to 160 bytes more, and the queue may keep spare places.
+A step took about 9 ns on one core of a Xeon. A stubborn urgent frame and the frame that holds it take their steps alternately, which added about 12 ns to each. A waiting frame holds 12 bytes for each soft bit, so a frame with a megabyte of telemetry holds about 200 MB. Its place in the queue takes up to 160 bytes more, and the queue may keep spare places.
 
 Feeding a Receiver took about 30 ns a soft bit for each kind, or up to 50 ns in pieces of one soft bit, however long the kind was. Queueing a short frame took about 20 µs more. Apart from its waiting frames, a Receiver keeps at most two of its longest beacons, at a byte for each soft bit, in a list that may have as much again to spare. It frees its queue's spare places as frames leave.
 
@@ -129,7 +141,7 @@ Feeding a Receiver took about 30 ns a soft bit for each kind, or up to 50 ns in 
 - `Decoder.run`, `Scheduler.run` and `decode_all` never take more steps than they're given, and only take fewer if every frame has finished. The steps in the reports and in the waiting frames add up to what was spent.
 - A Scheduler gives out turns as "A turn" above says. rota.stet has that rule, a step at a time.
 - No frame takes a step beyond its first turn while another is waiting in its first turn.
-- If `run` or `decode_all` leaves a frame unfinished, no frame that took a step in that call is ahead of it by more than one of the unfinished frame's turns. Only a first turn may go further, and only past a frame that has had its own. That limits each rival, but not their total, so a long frame that needs a second turn can wait for many turns of short ones.
+- If `run` or `decode_all` leaves a frame unfinished, no frame that took a step in that call is ahead of it by more than one of the unfinished frame's turns. Only a first turn may go further, and only past a frame that has had its own, apart from a Receiver's urgent frames (see below). That limits each rival, but not their total, so a long frame that needs a second turn can wait for many turns of short ones.
 
 **Reports**
 - `decode_all` reports each frame's id exactly once. Its unfinished reports come last, in order of their ids. In a Scheduler, each id stays waiting until `run` or `give_up` reports it. `run` never reports a frame as unfinished, and `unfinished` and `give_up` always do. Those two list just the frames that they should, in order of their ids.
@@ -144,6 +156,12 @@ Feeding a Receiver took about 30 ns a soft bit for each kind, or up to 50 ns in 
 - Each report has its own frame's kind, position and level, and says truly whether it was upside down or cut short. It has the outcome and effort that the frame reaches in a Decoder by itself, with the metric for its level.
 - Its `run`, `unfinished` and `give_up` follow rota.stet as a Scheduler's do. So they keep the budget, give out the same turns however it's split, and report each frame once, with telemetry only if its checksum is valid.
 
+**Urgent kinds**
+- A frame is urgent exactly when its kind is, and steps are given out as "An urgent frame" above says. rota.stet has that rule too. The rules for a frame's id, outcome and effort take no notice of urgency.
+- If `run` leaves an urgent frame in its first turn, only urgent frames took steps in that call.
+- The limits under "The budget" hold for urgent frames too, except that an urgent first turn may go any distance past a frame that isn't urgent.
+- If every waiting frame is urgent, `run` shares its budget just as if none were.
+
 **Memory**
 - Running a Decoder allocates no memory, and nor does a frame's turn in a Scheduler. The queue's work between turns is only tested.
 
@@ -157,5 +175,6 @@ proved.stet has the claims that compare several calls.
 - That the search is Fano's algorithm, by comparing its path and its counts with a textbook version's, and that it recovers faint frames. No proof says that released telemetry is what was sent.
 - That a frame takes 12 bytes for each soft bit, that it doesn't grow while it waits in a Scheduler, and that its decoder is freed once it has left. memory.tests counts the bytes that are allocated.
 - That a Receiver's memory doesn't grow as it listens, or with the frames that it has reported. That small pieces aren't much slower than large ones is only measured.
+- That two whole Receivers agree over many calls, if one has only urgent kinds and the other has none. What's proved is the choice of steps in each `run`.
 - That `decode_all` keeps its finished reports in the order that they finished.
 - The encoder and the simulated channel, and that the metric fits what a channel delivers, however loud it is. The metric clamps its scores to their range, and it's only tested that this never changes one.
