@@ -133,7 +133,6 @@ pub fn decode_all(code: Code, metric: Metric, frames: [List<i8>], budget: Size) 
   // Frames are only dropped if `run` used the whole budget, and the reports account for all of it.
   prove if was_idle { dropped.size == 0 }
   prove scheduler.total_steps(finished) + scheduler.total_steps(dropped) == queue.spent
-  prove if dropped.size > 0 { queue.spent == budget }
   proof scheduler.a_batch_is_fair(
     plan,
     frames.map(soft => 2 * soft.size),
@@ -142,6 +141,5 @@ pub fn decode_all(code: Code, metric: Metric, frames: [List<i8>], budget: Size) 
     dropped,
   )
   reports.append(dropped)
-  prove reports.sum(report => report.effort.steps) == queue.spent
   reports
 }

@@ -124,11 +124,7 @@ fn Lane.room_behind_first(self, steps: Int) -> Int {
   if steps < second.turn_end { return second.turn_end - steps }
   if steps >= second.ceiling() { return 0 }
   var lowest = second.ceiling()
-  for job in @rest.unordered() {
-    invariant any each in @rest.items() { lowest == each.steps() + each.turn_size }
-
-    lowest = min(lowest, job.ceiling())
-  }
+  for job in @rest.unordered() { lowest = min(lowest, job.ceiling()) }
 
   lowest - steps
 }

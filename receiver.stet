@@ -206,6 +206,7 @@ fn see_off(edit origins: Map<Size, Origin>, take reports: List<Report>) -> List<
 
   var completed = List<ReceiverReport>()
   for at, report in take reports {
+    // Just the frames that have been reported are forgotten.
     invariant every id: Size {
       Int(origins.has(id)) + times_reported((old reports)[..at], id) == Int((old origins).has(id))
     }

@@ -177,6 +177,8 @@ pub fn Scheduler.run(edit self, budget: Size) -> List<Report> {
   while left > 0 {
     invariant left <= budget and @spent == old @spent + budget - left
     invariant total_steps(finished) + @waiting_steps() == (old self).waiting_steps() + budget - left
+
+    // No frame has been lost, and the lanes and the reports have kept up with the plain scheduler.
     invariant every id: Int {
       times_reported(finished, id) + @times_waiting(id) == (old self).times_waiting(id)
     }

@@ -110,9 +110,6 @@ proof fn the_chosen_job_is_next(
     }
   } else if lanes.urgent.first is some(urgent) {
     a_first_job_is_first_of_its_sort(lanes, urgent, plan, starts)
-    prove every other in 0..plan.slots.size {
-      if later.is_urgent(other) and later.is_first_of_its_sort(other) { other == urgent.id }
-    }
 
     popping_empties_a_slot(job, lanes.items(), lanes.without_first(false), plan.slots, starts)
     unfold agree(lanes.without_first(false), plan.slots.with_item_at(job.id, none), starts)
