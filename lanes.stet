@@ -1,4 +1,8 @@
 // The jobs that are waiting, and which of them goes next.
+//
+// The claims here say "if the jobs were in order". A `proved require` would be shorter, but one
+// that calls ordinary code stops a user's program from proving `must not panic`, as test/add.sh
+// shows.
 
 part of scheduler
 
@@ -8,11 +12,14 @@ type Lanes { urgent: Lane = Lane {}, others: Lane = Lane {} }
 fn Lanes.is_empty(self) -> Bool { @urgent.is_empty() and @others.is_empty() }
 
 fn Lanes.push(edit self, take job: Job) {
-  proved require @is_in_order()
-
-  claim @is_in_order() and is_permutation(@items(), (old self).items() + [old job])
+  claim if (old self).is_in_order() { @is_in_order() }
+  claim is_permutation(@items(), (old self).items() + [old job])
   claim @items().sum(each => each.steps())
     == (old self).items().sum(each => each.steps()) + (old job).steps()
+  claim every id: Int {
+    @items().count(each => each.id == id)
+      == (old self).items().count(each => each.id == id) + Int((old job).id == id)
+  }
 
   if job.is_urgent { @urgent.push(job) } else { @others.push(job) }
 }
@@ -24,9 +31,8 @@ type Choice { is_urgent: Bool, limit: Int = max_steps }
 // The urgent job gets every step that's fair to the others. After its first turn, it has to wait
 // for theirs, and can't pass any of their ceilings. Otherwise one false match could starve them.
 fn Lanes.choose(self) -> Choice {
-  proved require @is_in_order()
-
-  claim result.limit > 0 and @allows(result)
+  claim result.limit > 0
+  claim if @is_in_order() { @allows(result) }
 
   urgent = @urgent.first else return Choice { is_urgent: false }
   other = @others.first else return Choice { is_urgent: true }
@@ -42,9 +48,7 @@ fn Lanes.choose(self) -> Choice {
 
 // These two go in no particular order.
 fn Lanes.reports(self) -> List<Report> {
-  proved require @is_in_order()
-
-  claim result == @items().map(job => job.report())
+  claim if @is_in_order() { result == @items().map(job => job.report()) }
 
   var reports = @others.reports()
   if not @urgent.is_empty() { reports.append(@urgent.reports()) }
@@ -52,9 +56,7 @@ fn Lanes.reports(self) -> List<Report> {
 }
 
 fn Lanes.into_list(take self) -> List<Job> {
-  proved require @is_in_order()
-
-  claim identical(result, (old self).items())
+  claim if (old self).is_in_order() { identical(result, (old self).items()) }
 
   Lanes { urgent, others } = take self
   var jobs = others.into_list()
@@ -74,9 +76,8 @@ type Lane { first: Job? = none, rest: Heap<Job> = Heap() }
 fn Lane.is_empty(self) -> Bool { @first is none }
 
 fn Lane.push(edit self, take job: Job) {
-  proved require @is_in_order()
-
-  claim @is_in_order() and is_permutation(@items(), (old self).items() + [old job])
+  claim if (old self).is_in_order() { @is_in_order() }
+  claim is_permutation(@items(), (old self).items() + [old job])
 
   if edit @first is some(first) {
     @rest.push(if goes_before(job, first) { replace(edit first, job) } else { job }, goes_before)
@@ -86,18 +87,16 @@ fn Lane.push(edit self, take job: Job) {
 }
 
 fn Lane.drop_first(edit self) {
-  proved require is_heap(@rest.items(), goes_before)
-
-  claim @is_in_order() and is_permutation(@items(), old @rest.items())
+  claim if is_heap(old @rest.items(), goes_before) { @is_in_order() }
+  claim is_permutation(@items(), old @rest.items())
 
   @first = @rest.pop(goes_before)
 }
 
 // Moves the first job to its place, which may be further back once it has ended a turn.
 fn Lane.reorder(edit self) {
-  proved require @first is not none, is_heap(@rest.items(), goes_before)
-
-  claim @is_in_order() and is_permutation(@items(), (old self).items())
+  claim if (old @first) is not none and is_heap(old @rest.items(), goes_before) { @is_in_order() }
+  claim is_permutation(@items(), (old self).items())
 
   if @first is some(first) and @rest.peek() is some(second) and goes_before(second, first) {
     job = @first.take() else never
@@ -106,15 +105,17 @@ fn Lane.reorder(edit self) {
 }
 
 // How many steps a rival that has had `steps` can take under the ceilings of all the jobs but the
-// first. It may fall short of the most, but it's positive if the rival can take any.
+// first. It may fall short of the most, but it's positive if the rival can take any. It's for a
+// lane whose jobs have all had their first turns.
 fn Lane.room_behind_first(self, steps: Int) -> Int {
-  proved require 0 <= steps, is_heap(@rest.items(), goes_before)
-  proved require every job in @rest.items() { not job.is_in_first_turn() }
+  require steps >= 0
 
-  claim if result > 0 {
-    every job in @rest.items() { steps + result <= job.steps() + job.turn_size }
-  } else {
-    any job in @rest.items() { job.steps() + job.turn_size <= steps }
+  claim if @is_in_order() and @first is some(first) and not first.is_in_first_turn() {
+    if result > 0 {
+      every job in @rest.items() { steps + result <= job.steps() + job.turn_size }
+    } else {
+      any job in @rest.items() { job.steps() + job.turn_size <= steps }
+    }
   }
 
   second = @rest.peek() else return max_steps

@@ -302,9 +302,7 @@ fn Job.is_in_first_turn(self) -> Bool { @turn_end == @turn_size }
 
 // No rival's later turn may take it beyond this many steps while the job waits.
 fn Job.ceiling(self) -> Int {
-  proved require not @is_in_first_turn()
-
-  @steps() + @turn_size
+  if @is_in_first_turn() { 0 } else { @steps() + @turn_size }
 }
 
 // Runs the rest of the job's turn, or `limit` steps if that's less. Returns the steps that it took.

@@ -254,6 +254,12 @@ proof fn a_pass_follows_the_rota(
   prove is_permutation(others + [before], jobs)
   prove is_permutation(later_jobs, if has_left { others } else { others + [turned] })
   prove jobs.sum(job => job.steps()) == others.sum(job => job.steps()) + before.steps()
+
+  // Without this, the claim on counts takes a long search.
+  prove every id: Int {
+    jobs.count(job => job.id == id) == others.count(job => job.id == id) + Int(before.id == id)
+  }
+
   the_chosen_job_stays_next(lanes, choice, before, taken, plan, starts)
   popping_empties_a_slot(before, jobs, others, plan.slots, starts)
   a_turn_follows_the_rota(before, turned, plan, starts)
