@@ -130,7 +130,11 @@ A step took about 9 ns on one core of a Xeon. A stubborn urgent frame and the fr
 Feeding a Receiver took about 30 ns a soft bit for each kind, or up to 50 ns in pieces of one soft bit, however long the kind was. Queueing a short frame took about 20 µs more. Apart from its waiting frames, a Receiver keeps at most two of its longest beacons, at a byte for each soft bit, in a list that may have as much again to spare. It frees its queue's spare places as frames leave.
 
 ## What's proved
-**Every call returns.** Nothing in the package panics or loops forever, on any arguments that fit their types. That stops at running out of memory, and at the limits on counting, which are checked on every call (see below).
+The proofs cover how frames are found, run and reported. That the search recovers what was sent, even from a clean frame, is only tested. The proofs also trust Stet's own libraries, such as its CRC-32.
+
+**Every call returns.** Nothing in the package panics or loops forever, on any arguments that fit their types. The exceptions are running out of memory, and the limits on counting, which are checked on every call (see below).
+
+No proof says how soon a call returns, since a budget limits steps and not time. With a budget of `Size.largest()`, one frame of noise can keep a call busy for years.
 
 **Pauses**
 - However a Decoder's steps are divided up by pauses, it ends in exactly the state that it would have reached straight through, so its outcome and effort are the same.
@@ -141,7 +145,9 @@ Feeding a Receiver took about 30 ns a soft bit for each kind, or up to 50 ns in 
 - `Decoder.run`, `Scheduler.run` and `decode_all` never take more steps than they're given, and only take fewer if every frame has finished. The steps in the reports and in the waiting frames add up to what was spent.
 - A Scheduler gives out turns as "A turn" above says. rota.stet has that rule, a step at a time.
 - No frame takes a step beyond its first turn while another is waiting in its first turn.
-- If `run` or `decode_all` leaves a frame unfinished, no frame that took a step in that call is ahead of it by more than one of the unfinished frame's turns. Only a first turn may go further, and only past a frame that has had its own, apart from a Receiver's urgent frames (see below). That limits each rival, but not their total, so a long frame that needs a second turn can wait for many turns of short ones.
+- No step puts a frame ahead of a waiting one by more than one of the waiting frame's turns. The exception is a frame in its first turn, which may go any distance past one that has had its own.
+
+Those rules don't say how long a frame waits. A long frame that needs a second turn can wait for many turns of short ones. Any frame that needs one, even an urgent frame, gets no steps for as long as new frames' first turns use up the budget.
 
 **Reports**
 - `decode_all` reports each frame's id exactly once. Its unfinished reports come last, in order of their ids. In a Scheduler, each id stays waiting until `run` or `give_up` reports it. `run` never reports a frame as unfinished, and `unfinished` and `give_up` always do. Those two list just the frames that they should, in order of their ids.
@@ -151,19 +157,20 @@ Feeding a Receiver took about 30 ns a soft bit for each kind, or up to 50 ns in 
 
 **A Receiver**
 - A kind is refused exactly when it's outside the limits above, and a Receiver exactly when it has no kinds.
-- `feed` and `end_pass` queue just the frames that the rules above give, in that order, and take no steps. pass.stet has those rules. Each match in a pass gives exactly one frame by the end of that pass, and nothing else gives one.
-- However a stream is cut into pieces, the same frames are queued, with the same ids and the same turns ahead of them.
+- `feed` and `end_pass` queue just the frames that "The calls" describes, in that order, and take no steps. pass.stet has those rules. Each match in a pass gives exactly one frame by the end of that pass, and nothing else gives one.
+- However a stream is cut into pieces, the same frames are queued, with the same ids. They also take their turns in the same order, if you don't run or give up between the pieces.
 - Each report has its own frame's kind, position and level, and says truly whether it was upside down or cut short. It has the outcome and effort that the frame reaches in a Decoder by itself, with the metric for its level.
-- Its `run`, `unfinished` and `give_up` follow rota.stet as a Scheduler's do. So they keep the budget, give out the same turns however it's split, and report each frame once, with telemetry only if its checksum is valid.
+- Its `run`, `unfinished` and `give_up` follow the same rules as a Scheduler's, apart from urgent frames. So they keep the budget, give out the same turns however it's split, and report each frame once, with telemetry only if its checksum is valid.
 
 **Urgent kinds**
-- A frame is urgent exactly when its kind is, and steps are given out as "An urgent frame" above says. rota.stet has that rule too. The rules for a frame's id, outcome and effort take no notice of urgency.
+- A frame is urgent exactly when its kind is, and steps are given out as "An urgent frame" above says. rota.stet has that rule too.
+- A frame that finishes has the same id, outcome and effort whether or not its kind is urgent.
 - If `run` leaves an urgent frame in its first turn, only urgent frames took steps in that call.
-- The limits under "The budget" hold for urgent frames too, except that an urgent first turn may go any distance past a frame that isn't urgent.
+- The limits under "The budget" hold for urgent frames too, except that an urgent frame in its first turn may go any distance past a frame that isn't urgent.
 - If every waiting frame is urgent, `run` shares its budget just as if none were.
 
 **Memory**
-- Running a Decoder allocates no memory, and nor does a frame's turn in a Scheduler. The queue's work between turns is only tested.
+- Running a Decoder allocates no memory, and nor does a frame's turn in a Scheduler. The compiler checks that in this package's own build, but not in your program's. That the queue allocates none between turns is only tested.
 
 proved.stet has the claims that compare several calls.
 
@@ -177,4 +184,5 @@ proved.stet has the claims that compare several calls.
 - That a Receiver's memory doesn't grow as it listens, or with the frames that it has reported. That small pieces aren't much slower than large ones is only measured.
 - That two whole Receivers agree over many calls, if one has only urgent kinds and the other has none. What's proved is the choice of steps in each `run`.
 - That `decode_all` keeps its finished reports in the order that they finished.
+- That `frame_size` is the number of bits that `encode` gives. The proofs of which sizes are refused, and of where a frame ends in a stream, rely on it.
 - The encoder and the simulated channel, and that the metric fits what a channel delivers, however loud it is. The metric clamps its scores to their range, and it's only tested that this never changes one.
