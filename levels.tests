@@ -1,0 +1,62 @@
+// A Receiver's beacons, at levels that change or that reach full scale.
+
+import ./code { layland_lushbaugh }
+import ./kind { Kind, usual_sync_word }
+import ./receiver { Receiver, ReceiverReport }
+import ./samples { beacon, dump }
+import ./search { Effort }
+
+// The report of the one beacon in this stream, which has to be released.
+fn released(soft: [i8], telemetry: [u8]) -> ReceiverReport {
+  var receiver = Receiver.new(layland_lushbaugh, [Kind.new(usual_sync_word, telemetry.size)])
+  receiver.feed(soft)
+  [report] = (receiver.run(10_000) + receiver.give_up()) else panic("there's one frame")
+  expect report.outcome == :released(copy telemetry)
+  report
+}
+
+// The long beacon, whose level changes halfway.
+fn fading(first: i8, second: i8) -> List<i8> {
+  beacon(dump(64), first)[..607] + beacon(dump(64), second)[607..]
+}
+
+fn with_errors(soft: [i8], interval: Size = 25) -> List<i8> {
+  List.filled_by(soft.size, at => if (at + 1) % interval == 0 { -soft[at] } else { soft[at] })
+}
+
+// The short beacon with errors, at a level of 4 for this stretch and 32 elsewhere.
+fn dipping(from: Size, to: Size) -> List<i8> {
+  loud = beacon("battery!")
+  with_errors(loud[..from] + beacon("battery!", 4)[from..to] + loud[to..])
+}
+
+test "a beacon that fades or grows is released without a retreat" {
+  report = released(each(fading(64, 8), fading(8, 64)), dump(64))
+  expect report.level == 36.0 and report.effort == Effort { steps: 575 }
+}
+
+test "a beacon that fades and has errors is released, either way up" {
+  soft = with_errors(each(fading(64, 8), fading(-64, -8)))
+  expect released(soft, dump(64)).effort == Effort { steps: 1147, retreats: 256, lowerings: 60 }
+}
+
+test "a beacon that only fades by half is decoded at its level" {
+  report = released(with_errors(fading(64, 32)), dump(64))
+  expect report.level == 48.0
+  expect report.effort == Effort { steps: 831, retreats: 108, lowerings: 40 }
+}
+
+test "one quiet group lowers the amplitude" {
+  expect released(dipping(192, 256), "battery!").effort
+    == Effort { steps: 308, retreats: 82, lowerings: 17 }
+}
+
+test "a lost soft bit isn't in any group, so it shifts the rest" {
+  expect released([i8(0)] + dipping(192, 256)[1..], "battery!").effort
+    == Effort { steps: 287, retreats: 72, lowerings: 16 }
+}
+
+test "a last group that isn't full is left out" {
+  expect released(dipping(256, 318), "battery!").effort
+    == Effort { steps: 424, retreats: 142, lowerings: 13 }
+}
