@@ -1,5 +1,6 @@
 // A Receiver's beacons, at levels that change or that reach full scale.
 
+import random
 import ./code { layland_lushbaugh }
 import ./kind { Kind, usual_sync_word }
 import ./receiver { Receiver, ReceiverReport }
@@ -59,4 +60,22 @@ test "a lost soft bit isn't in any group, so it shifts the rest" {
 test "a last group that isn't full is left out" {
   expect released(dipping(256, 318), "battery!").effort
     == Effort { steps: 424, retreats: 142, lowerings: 13 }
+}
+
+// This knows nothing of amplitudes. Each level lasts for at least 127 soft bits, since README.md
+// warns that a shorter dip can lose a frame.
+test "a beacon with no errors takes a step for each bit, however its level changes" (seed: u32) {
+  var rng = random.new(seed)
+  telemetry = rng.bytes(rng.between(1, 100))
+  signs = beacon(telemetry, if rng.below(2) == 0 { 1 } else { -1 })
+  var soft = List<i8>()
+  while soft.size < signs.size {
+    (rest, size) = (signs[soft.size..], rng.between(127, 500))
+    level = i8(rng.between(1, [4, 16, 127][rng.below(3)]))
+    soft.extend(
+      (if rest.size < size + 127 { rest } else { rest[..size] }).map(sign => sign * level)
+    )
+  }
+
+  expect released(soft, telemetry).effort == Effort { steps: (signs.size - 64) / 2 }
 }

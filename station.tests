@@ -68,7 +68,10 @@ fn Station.queue_those_ending(edit self, end: Size) {
       i8(if found.is_upside_down { min(-bit, 127) } else { bit })
     })
 
-    metric = Metric.new(Channel.new(level, 0.8 * level), @spacing)
+    groups = nonzero.chunks(64).filter(group => group.size == 64)
+    limits = groups.map(group => 2.0 * group.sum(bit => F64(bit).abs()) / 64.0)
+    amplitude = min(level, limits.min() else level)
+    metric = Metric.new(Channel.new(amplitude, 0.8 * amplitude), @spacing)
     _ = @queue.add_frame(@code, metric, soft, @kinds[found.kind].is_urgent)
     @queued.push(Queued {
       found,
@@ -111,12 +114,17 @@ fn random_kind(edit rng: random.Rng) -> PlainKind {
   }
 }
 
-// A beacon of any level and strength. It may be upside down, or lack its end.
+// A beacon of any level and strength. It may fade for a while, be upside down, or lack its end.
 fn Station.random_beacon(self, edit rng: random.Rng) -> List<i8> {
   plain = @kinds[rng.below(@kinds.size)]
   bits = bits_of(plain.word) + frame.encode(@code, rng.bytes(plain.telemetry_size))
   amplitude = [1.0, 5.0, 32.0, 200.0][rng.below(4)]
   var soft = Channel.new(amplitude, amplitude * (0.001 + rng.float())).transmit(bits, edit rng)
+  if rng.below(2) == 0 {
+    (start, size, loss) = (rng.below(soft.size), rng.below(200), i8(rng.between(2, 12)))
+    for at in start..min(start + size, soft.size) { soft[at] /= loss }
+  }
+
   if rng.below(2) == 0 { soft = soft.map(bit => ~bit) }
   if rng.below(3) == 0 { soft.truncate(rng.below(soft.size)) }
   soft
