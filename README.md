@@ -79,6 +79,8 @@ It prints:
 
 In simulations at 60 percent, the usual word was missed about once in 90 times at 0.5 dB, once in 250 at 1 dB, and never in 10,000 at 2 dB. It matched falsely about once in 6 million soft bits of noise, and once in 2 million of clean random bits. Its first four bytes matched noise once in 4,500, and its first two once in 90. A false frame is as large as a real one, and a frame's own bits can match too. So give a kind with a megabyte of telemetry a longer word, or each of its beacons may start several false frames of 200 MB.
 
+**Fading.** A Receiver fits each frame's metric to its quietest stretch, as "An amplitude" below says, so a strong beacon that fades or grows is still released. No choice suits every fade. A short dip that doesn't fill a group of 64 soft bits, or a fade into the noise, can still lose a frame.
+
 ## Urgent kinds
 Short frames usually have their turns first, so a tight budget may never reach a long one. If that's the one that you need during the pass, mark its kind as urgent:
 
@@ -112,7 +114,8 @@ A health frame then has its first turn before any short frame takes another step
 - **An urgent frame** is any frame of an urgent kind, even if it's upside down or cut short. Urgent frames keep that order among themselves, and so do the others. A step goes to the first urgent frame, unless that has had its first turn and is held. It's held while any frame is in its first turn, or if the step would put it ahead of a waiting frame by more than one of that frame's turns. Then the step goes to the first frame that isn't urgent. A turn that's interrupted keeps its size, and is resumed afterwards. `unfinished` and `give_up` take no notice of urgency.
 - **First turns need room.** A budget that's too small for the first turns of the frames that arrive can leave others waiting. A long frame of noise gets its whole first turn before a short faint frame has a second, and a long frame's first turn waits for those of shorter frames, unless it's urgent and they aren't.
 - **A match** is any N soft bits in a row, for a sync word of N bits, where Q isn't 0 and 10,000 × S² is at least percent² × N × Q. S is their sum, with those negated where the word has a 0, and Q is the sum of their squares. Every match starts a frame, even inside another. If S is negative, the frame is upside down, and its soft bits are negated for decoding, with -128 becoming 127.
-- **A level** is the mean absolute value of a frame's nonzero soft bits as they were heard, sync word included. The frame is decoded with the metric for that amplitude, and noise of 0.8 times that.
+- **A level** is the mean absolute value of a frame's nonzero soft bits as they were heard, sync word included.
+- **An amplitude** is what a frame's metric expects, with noise of 0.8 times that. Take the frame's nonzero soft bits as they were heard, sync word included, in groups of 64 from the start, and leave out a last group that isn't full. The amplitude is the frame's level, or twice the lowest mean absolute value of any group if that's less.
 - **A position** counts the soft bits that were fed before a frame's sync word, in all passes.
 - **A Receiver queues a frame** once its last soft bit is fed. Ids count from 0 in the order that frames end, and a tie goes to the lower kind.
 - **Ending a pass** queues each frame whose sync word matched but whose end wasn't heard. It's cut short, with 0 for its missing soft bits, and takes its id as if the stream had gone on. Waiting frames stay, and no sync word or frame spans two passes.
@@ -159,7 +162,7 @@ Those rules don't say how long a frame waits. A long frame that needs a second t
 - A kind is refused exactly when it's outside the limits above, and a Receiver exactly when it has no kinds.
 - `feed` and `end_pass` queue just the frames that "The calls" describes, in that order, and take no steps. pass.stet has those rules. Each match in a pass gives exactly one frame by the end of that pass, and nothing else gives one.
 - However a stream is cut into pieces, the same frames are queued, with the same ids. They also take their turns in the same order, if you don't run or give up between the pieces.
-- Each report has its own frame's kind, position and level, and says truly whether it was upside down or cut short. It has the outcome and effort that the frame reaches in a Decoder by itself, with the metric for its level.
+- Each report has its own frame's kind, position and level, and says truly whether it was upside down or cut short. It has the outcome and effort that the frame reaches in a Decoder by itself, with the metric for its amplitude.
 - Its `run`, `unfinished` and `give_up` follow the same rules as a Scheduler's, apart from urgent frames. So they keep the budget, give out the same turns however it's split, and report each frame once, with telemetry only if its checksum is valid.
 
 **Urgent kinds**

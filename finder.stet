@@ -15,7 +15,11 @@ import ./pass { Frame, Pass }
 // the ids of all the frames that they could give.
 internal const max_soft_bits = 1 << 55
 
-// A level is from 1 to 128. This range is wider because the prover allows for rounding.
+// A fade is measured over this many nonzero soft bits at a time.
+const group_size = 64
+
+// A level or an amplitude is from 1 to 128. This range is wider because the prover allows for
+// rounding.
 internal type Level = F64 where 0.5 <= it <= 256.0
 
 // Where a frame was in the stream, and how it was heard.
@@ -28,8 +32,14 @@ internal data Origin {
 }
 
 // `soft` is ready to decode. It's the right way up, and doesn't include the sync word.
-internal data Found { origin: Origin, code: Code, soft: List<i8>, is_urgent: Bool }
-  where frame.message_size(code, soft.size) is not none
+// `amplitude` is what its metric should expect.
+internal data Found {
+  origin: Origin,
+  code: Code,
+  soft: List<i8>,
+  amplitude: Level,
+  is_urgent: Bool,
+} where frame.message_size(code, soft.size) is not none
 
 internal type Finder {
   code: Code,
@@ -175,7 +185,8 @@ fn Finder.frame_at(self, number: Size, start: Size) -> Found? {
 
   var soft = heard[kind.sync_size()..].map(bit => if is_upside_down { negated(bit) } else { bit })
   soft.grow_by(missing, 0)
-  Found { origin, code: @code, soft, is_urgent: kind.is_urgent }
+  amplitude = amplitude_of(heard, origin.level)
+  Found { origin, code: @code, soft, amplitude, is_urgent: kind.is_urgent }
 }
 
 fn beacon_size(code: Code, kind: Kind) -> Size {
@@ -193,6 +204,20 @@ fn level_of(soft: [i8]) -> Level {
   F64(total) / F64(count)
 }
 
+// A metric that expects far more than it hears scores even the right bits as losses, and the search
+// can't get through. So the amplitude is at most twice the level of the quietest group.
+fn amplitude_of(soft: [i8], level: Level) -> Level {
+  claim identical(result, pass.amplitude(soft, level))
+
+  nonzero = soft.filter(bit => bit != 0)
+  totals = List.filled_by(nonzero.size / group_size, group => {
+    nonzero[group * group_size..(group + 1) * group_size].sum(bit => Int(bit).abs())
+  })
+
+  lowest = totals.min() else return level
+  min(level, F64(2 * lowest) / F64(group_size))
+}
+
 fn negated(bit: i8) -> i8 {
   if bit == -128 { 127 } else { -bit }
 }
@@ -208,6 +233,7 @@ internal spec fn Found.plain(self) -> Frame {
     is_cut_short: @origin.is_cut_short,
     code: @code,
     soft: @soft,
+    amplitude: @amplitude,
     is_urgent: @is_urgent,
   }
 }

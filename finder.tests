@@ -17,7 +17,13 @@ test "a frame is cut out when its last soft bit arrives" {
   expect finder.feed(stream[..322]) == []
   origin = Origin { kind: 0, position: 5, level: 32.0, is_upside_down: false, is_cut_short: false }
   expect finder.feed(stream[322..]) == [
-    Found { origin, code: layland_lushbaugh, soft: noiseless("battery!").soft, is_urgent: false },
+    Found {
+      origin,
+      code: layland_lushbaugh,
+      soft: noiseless("battery!").soft,
+      amplitude: 32.0,
+      is_urgent: false,
+    },
   ]
 }
 
@@ -33,6 +39,15 @@ test "the level counts the sync word, and leaves out the soft bits that were los
   var finder = finder_of([8])
   found = finder.feed(beacon("battery!", 10)[..64] + silence(190) + beacon("battery!", 41)[254..])
   expect found.map(each => each.origin.level) == [25.5]
+}
+
+test "the sync word counts toward the amplitude, and a frame with no full group has its level" {
+  var finder = finder_of([8])
+  quiet_word = beacon("battery!", 10)[..64] + beacon("battery!", 100)[64..]
+  expect finder.feed(quiet_word).map(each => each.amplitude) == [20.0]
+
+  _ = finder.feed(silence(1) + beacon("battery!", 10)[1..64])
+  expect finder.end_pass().map(each => each.amplitude) == [10.0]
 }
 
 // A byte of telemetry takes 16 soft bits, so kind 0's first frame ends with the others' second.
@@ -66,6 +81,7 @@ test "a frame that's cut short is filled with zeros, which don't count toward it
       origin,
       code: layland_lushbaugh,
       soft: beacon("battery!", 9)[64..size] + silence(318 - size),
+      amplitude: 9.0,
       is_urgent: false,
     },
   ]

@@ -9,7 +9,7 @@ import ./kind { Kind }
 // `offset` counts the soft bits of earlier passes.
 internal spec data Pass { code: Code, kinds: List<Kind>, offset: Int, soft: List<i8> }
 
-// A frame as it should be queued. `soft` is what's decoded.
+// A frame as it should be queued. `soft` is what's decoded, with the metric for `amplitude`.
 internal spec data Frame {
   kind: Int,
   position: Int,
@@ -18,6 +18,7 @@ internal spec data Frame {
   is_cut_short: Bool,
   code: Code,
   soft: List<i8>,
+  amplitude: F64,
   is_urgent: Bool,
 }
 
@@ -92,6 +93,7 @@ internal spec fn frame_of(
     code,
     soft: (if is_upside_down { turned_over } else { heard[word_size..] })
       + range_list(0, missing).map(_ => i8(0)),
+    amplitude: amplitude(heard, mean_level(heard)),
     is_urgent: kind.is_urgent,
   }
 }
@@ -101,6 +103,19 @@ internal spec fn mean_level(heard: [i8]) -> F64 {
   if heard.size > 1 << 48 { return 0.0 }  // No beacon is this long, but its sum has to fit an Int.
   nonzero = heard.filter(bit => bit != 0)
   F64(nonzero.sum(bit => max(Int(bit), -Int(bit)))) / F64(nonzero.size)
+}
+
+// The level, or twice the lowest mean absolute value of any full group of 64 nonzero soft bits if
+// that's less.
+internal spec fn amplitude(heard: [i8], level: F64) -> F64 {
+  lowest = group_totals(heard).min() else return level
+  min(level, F64(2 * lowest) / 64.0)
+}
+
+internal spec fn group_totals(heard: [i8]) -> [Int] {
+  nonzero = heard.filter(bit => bit != 0)
+  range_list(0, nonzero.size / 64)
+    .map(group => nonzero[64 * group..64 * group + 64].sum(bit => max(Int(bit), -Int(bit))))
 }
 
 // The rest is for the proofs, and isn't part of what a receiver promises.

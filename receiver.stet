@@ -12,8 +12,8 @@ import ./rota { Rota }
 import ./scheduler { Report, Scheduler, StepsPerBit, progress, times_reported, total_steps }
 import ./search { Effort, max_steps }
 
-// A frame's metric expects noise of this many times its level.
-const noise_per_level = 0.8
+// A frame's metric expects noise of this many times its amplitude.
+const noise_per_amplitude = 0.8
 
 // What a Report says of a frame, and how it was heard.
 pub data ReceiverReport {
@@ -181,7 +181,7 @@ fn Receiver.add_all(edit self, take frames: List<Found>) {
     invariant @queue.next_id == old @queue.next_id + at
     invariant every id: Size { @queue.times_waiting(id) == Int(@origins.has(id)) }
 
-    metric = metric_at(found.origin.level, @spacing)
+    metric = metric_at(found.amplitude, @spacing)
     id = @queue.add_frame(found.code, metric, found.soft, found.is_urgent) catch _ { never }
     @origins[id] = found.origin
     @frames = proof_only(@frames + [found.plain()])
@@ -231,8 +231,8 @@ fn Receiver.free_spare_places(edit self) {
   }
 }
 
-fn metric_at(level: Level, spacing: Spacing) -> Metric {
-  Metric.new(Channel.new(level, noise_per_level * level) catch _ { never }, spacing)
+fn metric_at(amplitude: Level, spacing: Spacing) -> Metric {
+  Metric.new(Channel.new(amplitude, noise_per_amplitude * amplitude) catch _ { never }, spacing)
 }
 
 fn with_origin(take report: Report, origin: Origin) -> ReceiverReport {
@@ -300,10 +300,10 @@ internal spec fn Receiver.is_true(self, report: ReceiverReport) -> Bool {
     and origin.is_true(report.id, @frames)
 }
 
-// Whether this is a new decoder for the frame's soft bits, with the metric for its level.
+// Whether this is a new decoder for the frame's soft bits, with the metric for its amplitude.
 internal spec fn is_decoder_for(start: Decoder, queued: Frame, spacing: Spacing) -> Bool {
   queued.soft.size <= 1 << 48
-    and Channel.new(queued.level, 0.8 * queued.level) returns link
+    and Channel.new(queued.amplitude, 0.8 * queued.amplitude) returns link
     and Decoder.new(queued.code, Metric.new(link, spacing), queued.soft) returns alone
     and identical(start, alone)
 }
