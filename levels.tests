@@ -79,3 +79,16 @@ test "a beacon with no errors takes a step for each bit, however its level chang
 
   expect released(soft, telemetry).effort == Effort { steps: (signs.size - 64) / 2 }
 }
+
+test "hard bits at full scale are released, with their level as it was heard" {
+  report = released(with_errors(beacon(dump(64), 127), 14), dump(64))
+  expect report.level == 127.0 and not report.is_upside_down
+  expect report.effort == Effort { steps: 964, retreats: 158, lowerings: 73 }
+}
+
+test "hard bits at full scale take the same effort upside down" {
+  soft = with_errors(beacon(dump(64), 127), 14).map(bit => if bit > 0 { i8(-128) } else { i8(127) })
+  report = released(soft, dump(64))
+  expect report.level == 154_751.0 / 1214.0 and report.is_upside_down
+  expect report.effort == Effort { steps: 964, retreats: 158, lowerings: 73 }
+}
