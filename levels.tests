@@ -1,10 +1,12 @@
 // A Receiver's beacons, at levels that change or that reach full scale.
 
 import random
+import ./channel { Channel }
 import ./code { layland_lushbaugh }
+import ./frame
 import ./kind { Kind, usual_sync_word }
 import ./receiver { Receiver, ReceiverReport }
-import ./samples { beacon, dump }
+import ./samples { beacon, bits_of, dump }
 import ./search { Effort }
 
 // The report of the one beacon in this stream, which has to be released.
@@ -91,4 +93,24 @@ test "hard bits at full scale take the same effort upside down" {
   report = released(soft, dump(64))
   expect report.level == 154_751.0 / 1214.0 and report.is_upside_down
   expect report.effort == Effort { steps: 964, retreats: 158, lowerings: 73 }
+}
+
+// How many of 100 beacons at 3 dB are released, if a radio gives each bit as one of these two.
+fn hard_beacons_released(one: i8, zero: i8, seed: u32) -> Int {
+  var rng = random.new(seed)
+  var receiver = Receiver.new(layland_lushbaugh, [Kind.new(usual_sync_word, 8)])
+  for _ in 0..100 {
+    bits = bits_of(usual_sync_word) + frame.encode(layland_lushbaugh, rng.bytes(8))
+    soft = Channel.at_db(3.0).transmit(bits, edit rng)
+    receiver.feed(soft.map(bit => if bit > 0 { one } else { zero }))
+  }
+
+  receiver.run(200_000).count(report => report.outcome is :released(_))
+}
+
+// Hard bits say just as much at any level. Rounding in the metric may win or lose a frame or two.
+test "hard bits recover about as many frames at one level as at another" (seed: u32) {
+  level = 1 + i8(seed % 126)
+  (one, zero) = each((level, -level), (i8(127), i8(-127)), (i8(127), i8(-128)), (i8(-128), i8(127)))
+  expect (hard_beacons_released(one, zero, seed) - hard_beacons_released(1, -1, seed)).abs() <= 5
 }

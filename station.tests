@@ -65,7 +65,13 @@ fn Station.queue_those_ending(edit self, end: Size) {
     nonzero = heard.filter(bit => bit != 0)
     level = nonzero.sum(bit => F64(bit).abs()) / F64(nonzero.size)
     soft = heard[8 * @kinds[found.kind].word.size..].map(bit => {
-      i8(if found.is_upside_down { min(-bit, 127) } else { bit })
+      decoded = match bit {
+        127 => 126
+        -127 | -128 => -126
+        else => bit
+      }
+
+      i8(if found.is_upside_down { -decoded } else { decoded })
     })
 
     groups = nonzero.chunks(64).filter(group => group.size == 64)
