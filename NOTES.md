@@ -13,7 +13,7 @@ Rules 1 to 7 hold for a Receiver just as they do for a Scheduler.
 5. A stubborn frame doesn't hold up the easy ones beyond its share. No frame takes a step beyond its first turn while another is waiting in its first turn. No step after its first turn puts a frame ahead of a waiting one by more than one of the waiting frame's turns.
 6. A frame's memory depends on its length, and not on how long it's searched or how long it waits.
 7. No input makes a call panic or hang, and so lose my waiting frames.
-8. How I cut a stream into pieces makes no difference to a Receiver. Each match of a sync word gives exactly one frame, with the outcome and effort that it would have in a Decoder by itself, given the metric for its amplitude.
+8. How I cut a stream into pieces makes no difference to a Receiver. Each match of a sync word gives exactly one frame, with the outcome and effort that it would have in a Decoder by itself, given its soft bits within -126 to 126 and the right way up, and the metric for its amplitude.
 9. Apart from its waiting frames, a Receiver's memory depends on its kinds, and not on how long it has listened or how many frames it has reported.
 10. Urgency changes only the order of the work. A frame that finishes has the same id, outcome and effort whether or not its kind is urgent.
 11. A Receiver with only urgent kinds answers just as it would with none.

@@ -106,14 +106,14 @@ A health frame then has its first turn before any short frame takes another step
 | `Receiver.new(code, kinds, spacing = 4, steps_per_bit = 4)` | For a stream. Kinds are numbered from 0, and having none fails with `BadSetup`. `feed(soft)` hears a piece of any size, and `end_pass()` ends the pass. Neither takes a step. `run`, `unfinished`, `give_up` and `is_idle` are as a Scheduler's, with one budget for all kinds, and the counts are `spent()` and `next_id()`. Beside its id, outcome and effort, a `ReceiverReport` has its frame's `kind`, `position`, `level`, `is_upside_down` and `is_cut_short`. |
 
 - **A frame** is the telemetry, its big-endian CRC-32, and a tail of zeros that's one shorter than the constraint length. Bytes go highest bit first. Only a Receiver finds where a frame starts. A frame with no telemetry can't be decoded: `encode` and `frame_size` answer for one, but under every code its size is refused with `BadFrameSize`, like any other impossible size.
-- **A soft bit** is an i8: positive for a 1, negative for a 0, and larger the surer it is. Use 0 for one that was lost. 127, -127 and -128 mean that the receiver saturated, and stand for any louder level too.
+- **A soft bit** is an i8: positive for a 1, negative for a 0, and larger the surer it is. Use 0 for one that was lost. 127, -127 and -128 mean that the receiver saturated, and stand for any louder level too. So give hard bits to a Decoder, a Scheduler or `decode_all` at a lower level. A Receiver takes them at any level, since it decodes 127 as 126, and -127 and -128 as -126. It does that before it turns a frame the right way up, and its matches, levels and groups use the soft bits as they were heard.
 - **A metric** has to be built for about the channel that its frames were heard on. With `Channel.at_db(-6.0)`'s, or with soft bits an eighth of the amplitude that it expects, even a frame with no errors may never finish.
 - **A step** is one move: forward a bit, back a bit, or lowering the threshold. A clean frame takes one for each bit. Setting a frame up and testing its checksum take time in proportion to its length, and aren't charged to the budget.
 - **A budget**, or a Decoder's limit, is a `Size`, from 0 to 2^56. For no limit, pass `Size.largest()`. A number outside that range, such as `max_steps`, either won't compile or panics.
 - **A turn** is `steps_per_bit` steps for each bit of the frame, and a frame is in its first turn until it has had that many. While any waiting frame is in its first turn, every step goes to such a frame, even if another is partway through a later turn, which it resumes afterwards. Among frames in their first turn, or among the rest if there are none, a step goes to the one that will have had the fewest by the end of its turn, and a tie goes to the one that was added first. So short frames have their first turns before long ones. That's the whole rule unless a Receiver has both urgent frames and others waiting.
 - **An urgent frame** is any frame of an urgent kind, even if it's upside down or cut short. Urgent frames keep that order among themselves, and so do the others. A step goes to the first urgent frame, unless that has had its first turn and is held. It's held while any frame is in its first turn, or if the step would put it ahead of a waiting frame by more than one of that frame's turns. Then the step goes to the first frame that isn't urgent. A turn that's interrupted keeps its size, and is resumed afterwards. `unfinished` and `give_up` take no notice of urgency.
 - **First turns need room.** A budget that's too small for the first turns of the frames that arrive can leave others waiting. A long frame of noise gets its whole first turn before a short faint frame has a second, and a long frame's first turn waits for those of shorter frames, unless it's urgent and they aren't.
-- **A match** is any N soft bits in a row, for a sync word of N bits, where Q isn't 0 and 10,000 × S² is at least percent² × N × Q. S is their sum, with those negated where the word has a 0, and Q is the sum of their squares. Every match starts a frame, even inside another. If S is negative, the frame is upside down, and its soft bits are negated for decoding, with -128 becoming 127.
+- **A match** is any N soft bits in a row, for a sync word of N bits, where Q isn't 0 and 10,000 × S² is at least percent² × N × Q. S is their sum, with those negated where the word has a 0, and Q is the sum of their squares. Every match starts a frame, even inside another. If S is negative, the frame is upside down, and its soft bits are negated for decoding.
 - **A level** is the mean absolute value of a frame's nonzero soft bits as they were heard, sync word included.
 - **An amplitude** is what a frame's metric expects, with noise of 0.8 times that. Take the frame's nonzero soft bits as they were heard, sync word included, in groups of 64 from the start, and leave out a last group that isn't full. The amplitude is the frame's level, or twice the lowest mean absolute value of any group if that's less.
 - **A position** counts the soft bits that were fed before a frame's sync word, in all passes.

@@ -183,7 +183,7 @@ fn Finder.frame_at(self, number: Size, start: Size) -> Found? {
     is_cut_short: missing > 0,
   }
 
-  var soft = heard[kind.sync_size()..].map(bit => if is_upside_down { negated(bit) } else { bit })
+  var soft = heard[kind.sync_size()..].map(bit => for_decoding(bit, is_upside_down))
   soft.grow_by(missing, 0)
   amplitude = amplitude_of(heard, origin.level)
   Found { origin, code: @code, soft, amplitude, is_urgent: kind.is_urgent }
@@ -218,8 +218,11 @@ fn amplitude_of(soft: [i8], level: Level) -> Level {
   min(level, F64(2 * lowest) / F64(group_size))
 }
 
-fn negated(bit: i8) -> i8 {
-  if bit == -128 { 127 } else { -bit }
+// A metric takes a soft bit at full scale as nearly certain. But a radio that only gives hard bits
+// may give them all that way, errors included, so they're brought just within it.
+fn for_decoding(bit: i8, is_upside_down: Bool) -> i8 {
+  unsaturated = bit.clamp(-126, 126)
+  if is_upside_down { -unsaturated } else { unsaturated }
 }
 
 // The claims above use these definitions, which are never compiled.

@@ -27,12 +27,12 @@ test "a frame is cut out when its last soft bit arrives" {
   ]
 }
 
-test "an upside-down frame is turned over, and -128 becomes 127" {
+test "an upside-down frame is turned over, and full scale becomes 126" {
   var finder = finder_of([8])
   [found] = finder.feed(beacon("battery!").map(bit => if bit > 0 { i8(-128) } else { i8(127) }))
     else panic("there's one frame")
   expect found.origin.is_upside_down and found.origin.level == 40_527.0 / 318.0
-  expect found.soft == beacon("battery!", 127)[64..]
+  expect found.soft == beacon("battery!", 126)[64..]
 }
 
 test "the level counts the sync word, and leaves out the soft bits that were lost" {

@@ -108,9 +108,12 @@ fn hard_beacons_released(one: i8, zero: i8, seed: u32) -> Int {
   receiver.run(200_000).count(report => report.outcome is :released(_))
 }
 
-// Hard bits say just as much at any level. Rounding in the metric may win or lose a frame or two.
-test "hard bits recover about as many frames at one level as at another" (seed: u32) {
-  level = 1 + i8(seed % 126)
-  (one, zero) = each((level, -level), (i8(127), i8(-127)), (i8(127), i8(-128)), (i8(-128), i8(127)))
-  expect (hard_beacons_released(one, zero, seed) - hard_beacons_released(1, -1, seed)).abs() <= 5
+// Hard bits say just as much at any level. At full scale they're decoded just below their
+// amplitude, which changes an error's score by one unit, and may win or lose a few frames.
+test "hard bits recover as many frames at one level as at another" (seed: u32) {
+  (level, expected) = (1 + i8(seed % 126), hard_beacons_released(1, -1, seed))
+  expect hard_beacons_released(level, -level, seed) == expected
+  for (one, zero) in [(i8(127), i8(-127)), (i8(127), i8(-128)), (i8(-128), i8(127))] {
+    expect hard_beacons_released(one, zero, seed) >= expected - 5
+  }
 }

@@ -83,7 +83,11 @@ internal spec fn frame_of(
   if heard.size < word_size or not kind.is_matched_by(heard[..word_size]) { return none }
 
   is_upside_down = kind.correlation(heard[..word_size]) < 0
-  turned_over = heard[word_size..].map(bit => i8(min(-Int(bit), 127)))
+  upright = heard[word_size..].map(bit => {
+    decoded = if bit == 127 { i8(126) } else if bit <= -127 { i8(-126) } else { bit }
+    if is_upside_down { -decoded } else { decoded }
+  })
+
   Frame {
     kind: number,
     position,
@@ -91,8 +95,7 @@ internal spec fn frame_of(
     is_upside_down,
     is_cut_short: missing > 0,
     code,
-    soft: (if is_upside_down { turned_over } else { heard[word_size..] })
-      + range_list(0, missing).map(_ => i8(0)),
+    soft: upright + range_list(0, missing).map(_ => i8(0)),
     amplitude: amplitude(heard, mean_level(heard)),
     is_urgent: kind.is_urgent,
   }
