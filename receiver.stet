@@ -1,6 +1,7 @@
 // Decodes the frames in a stream of soft bits. A Finder cuts them out, and a Scheduler shares the
 // budget among them.
 
+import cost
 import ./channel { Channel }
 import ./code { Code }
 import ./decoder { Decoder, Outcome }
@@ -147,6 +148,9 @@ pub fn Receiver.give_up(edit self, min_steps: Size = 0) -> List<ReceiverReport> 
   claim every report in result { report.outcome is :unfinished }
   claim identical(@queue.plan, (old @queue.plan).after_giving_up(min_steps))
   claim progress(without_origins(result)) == (old @queue.plan).waiting(min_steps)
+
+  // A call that drops nothing does a fixed amount of work, however many frames wait.
+  claim if result.is_empty() { cost.steps() <= 20 }
 
   dropped = see_off(edit @origins, @queue.give_up(min_steps))
   @free_spare_places()

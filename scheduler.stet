@@ -11,6 +11,7 @@
 
 part lanes, proofs/scheduler
 
+import cost
 import ./code { Code }
 import ./decoder { BadFrameSize, Decoder, Outcome }
 import ./frame
@@ -256,6 +257,9 @@ pub fn Scheduler.give_up(edit self, min_steps: Size = 0) -> List<Report> {
   claim identical(@plan, (old @plan).after_giving_up(min_steps))
   claim progress(result) == (old @plan).waiting(min_steps)
   claim every at in 1..result.size { result[at - 1].id < result[at].id }
+
+  // A call that drops nothing does a fixed amount of work, however many frames wait.
+  claim if result.is_empty() { cost.steps() <= 10 }
 
   var dropped = List<Report>()
   jobs = replace(edit @waiting, Lanes {}).into_list()
