@@ -17,6 +17,7 @@ Rules 1 to 7 hold for a Receiver just as they do for a Scheduler.
 9. Apart from its waiting frames, a Receiver's memory depends on its kinds, and not on how long it has listened or how many frames it has reported.
 10. Urgency changes only the order of the work. A frame that finishes has the same id, outcome and effort whether or not its kind is urgent.
 11. A Receiver with only urgent kinds answers just as it would with none.
+12. Giving up on nothing doesn't get slower as more frames wait, in a Scheduler or a Receiver, even after frames have finished or been dropped.
 
 ## Other rules
 - A search that reaches the end with a bad checksum is over. It doesn't try other paths, since each try would be another chance for noise to pass the checksum.

@@ -130,6 +130,8 @@ bench/main.stet gave these for 1,000 frames of 64 bytes at each strength, with u
 
 A step took about 9 ns on one core of a Xeon. A stubborn urgent frame and the frame that holds it take their steps alternately, which added about 12 ns to each. A waiting frame holds 12 bytes for each soft bit, so a frame with a megabyte of telemetry holds about 200 MB. Its place in the queue takes up to 160 bytes more, and the queue may keep spare places.
 
+A `give_up` that drops nothing took under 50 ns, however many frames wait, so it's fine to call it after every piece. One that drops any frame rebuilds the queue. That takes time in proportion to all the waiting frames, which was 50 to 120 ns for each, plus the time to sort and free those that it drops. While it does, it needs room for the queue's places a second time. If a crowd waits and most calls would drop something, give up less often.
+
 Feeding a Receiver took about 30 ns a soft bit for each kind, or up to 50 ns in pieces of one soft bit, however long the kind was. Queueing a short frame took about 20 µs more. Apart from its waiting frames, a Receiver keeps at most two of its longest beacons, at a byte for each soft bit, in a list that may have as much again to spare. It frees its queue's spare places as frames leave.
 
 ## What's proved
@@ -137,7 +139,7 @@ The proofs cover how frames are found, run and reported. That the search recover
 
 **Every call returns.** Nothing in the package panics or loops forever, on any arguments that fit their types. The exceptions are running out of memory, and the limits on counting, which are checked on every call (see below).
 
-No proof says how soon a call returns, since a budget limits steps and not time. With a budget of `Size.largest()`, one frame of noise can keep a call busy for years.
+A `give_up` that drops nothing does a fixed amount of work, in a Scheduler or a Receiver, whatever has happened before. No proof says how soon any other call returns, since a budget limits steps and not time. With a budget of `Size.largest()`, one frame of noise can keep a call busy for years.
 
 **Pauses**
 - However a Decoder's steps are divided up by pauses, it ends in exactly the state that it would have reached straight through, so its outcome and effort are the same.

@@ -46,6 +46,13 @@ fn Lanes.choose(self) -> Choice {
   if limit > 0 { Choice { is_urgent: true, limit } } else { Choice { is_urgent: false } }
 }
 
+// The most steps that any job has had, or -1 if none is waiting.
+fn Lanes.most_steps(self) -> Int {
+  claim if @is_in_order() { Extremes { most_steps: result }.are_of(@items()) }
+
+  max(@urgent.most_steps(), @others.most_steps())
+}
+
 // These two go in no particular order.
 fn Lanes.reports(self) -> List<Report> {
   claim if @is_in_order() { result == @items().map(job => job.report()) }
@@ -71,36 +78,41 @@ fn Lanes.shrink_to_fit(edit self) {
 
 // Jobs in the order that they take their turns. The first is kept out of the heap, so that it's
 // cheap to give it a few steps at a time, and to see which job comes second.
-type Lane { first: Job? = none, rest: Heap<Job> = Heap() }
+type Lane { first: Job? = none, rest: JobHeap = JobHeap {} }
 
 fn Lane.is_empty(self) -> Bool { @first is none }
+
+fn Lane.most_steps(self) -> Int {
+  first = @first else return -1
+  max(first.steps(), @rest.overall().most_steps)
+}
 
 fn Lane.push(edit self, take job: Job) {
   claim if (old self).is_in_order() { @is_in_order() }
   claim is_permutation(@items(), (old self).items() + [old job])
 
   if edit @first is some(first) {
-    @rest.push(if goes_before(job, first) { replace(edit first, job) } else { job }, goes_before)
+    @rest.push(if goes_before(job, first) { replace(edit first, job) } else { job })
   } else {
     @first = job
   }
 }
 
 fn Lane.drop_first(edit self) {
-  claim if is_heap(old @rest.items(), goes_before) { @is_in_order() }
+  claim if (old @rest).is_in_order() { @is_in_order() }
   claim is_permutation(@items(), old @rest.items())
 
-  @first = @rest.pop(goes_before)
+  @first = @rest.pop()
 }
 
 // Moves the first job to its place, which may be further back once it has ended a turn.
 fn Lane.reorder(edit self) {
-  claim if (old @first) is not none and is_heap(old @rest.items(), goes_before) { @is_in_order() }
+  claim if (old @first) is not none and (old @rest).is_in_order() { @is_in_order() }
   claim is_permutation(@items(), (old self).items())
 
   if @first is some(first) and @rest.peek() is some(second) and goes_before(second, first) {
     job = @first.take() else never
-    @first = @rest.replace_first(job, goes_before)
+    @first = @rest.replace_first(job)
   }
 }
 
@@ -125,16 +137,16 @@ fn Lane.room_behind_first(self, steps: Int) -> Int {
   if steps < second.turn_end { return second.turn_end - steps }
   if steps >= second.ceiling() { return 0 }
   var lowest = second.ceiling()
-  for job in @rest.unordered() { lowest = min(lowest, job.ceiling()) }
+  for place in @rest.places { lowest = min(lowest, place.job.ceiling()) }
 
   lowest - steps
 }
 
 fn Lane.reports(self) -> List<Report> {
   first = @first else return []
-  rest = @rest.unordered()
+  rest = @rest.places
   List.filled_by(rest.size + 1, at => if at < rest.size {
-    rest[at].report()
+    rest[at].job.report()
   } else {
     first.report()
   })
@@ -185,10 +197,10 @@ spec fn Lane.items(self) -> [Job] {
 }
 
 spec fn Lane.is_in_order(self) -> Bool {
-  is_heap(@rest.items(), goes_before)
+  @rest.is_in_order()
     and if @first is some(first) {
       is_minimum(first, @rest.items(), goes_before)
     } else {
-      @rest.size == 0
+      @rest.places.size == 0
     }
 }

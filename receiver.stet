@@ -153,7 +153,7 @@ pub fn Receiver.give_up(edit self, min_steps: Size = 0) -> List<ReceiverReport> 
   claim if result.is_empty() { cost.steps() <= 20 }
 
   dropped = see_off(edit @origins, @queue.give_up(min_steps))
-  @free_spare_places()
+  if not dropped.is_empty() { @free_spare_places() }
   dropped
 }
 

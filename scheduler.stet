@@ -9,7 +9,7 @@
 //
 // A Receiver's frames may be urgent. Those go ahead of the others, as far as lanes.stet allows.
 
-part lanes, proofs/scheduler
+part job_heap, lanes, proofs/scheduler
 
 import cost
 import ./code { Code }
@@ -260,6 +260,8 @@ pub fn Scheduler.give_up(edit self, min_steps: Size = 0) -> List<Report> {
 
   // A call that drops nothing does a fixed amount of work, however many frames wait.
   claim if result.is_empty() { cost.steps() <= 10 }
+
+  if @waiting.most_steps() < min_steps { return [] }
 
   var dropped = List<Report>()
   jobs = replace(edit @waiting, Lanes {}).into_list()

@@ -1,0 +1,244 @@
+// A binary heap of jobs, which also knows the most steps that any of them has had.
+//
+// A running maximum wouldn't do, since it would take a search of the whole heap each time that its
+// job left. So each place has the extremes of its own job and all those below it, and a change
+// only has to mend one path. The library's Heap doesn't say which jobs it moves.
+
+part of scheduler
+
+// The places below `at` are `2 * at + 1` and `2 * at + 2`.
+type JobHeap { places: List<Place> = [] }
+type Place { job: Job, extremes: Extremes = Extremes {} }
+
+// What's known of some jobs together. The defaults are for no jobs.
+data Extremes { most_steps: Int = -1 }
+
+fn Job.extremes(self) -> Extremes { Extremes { most_steps: @steps() } }
+
+fn Extremes.merged(self, other: Extremes) -> Extremes {
+  Extremes { most_steps: max(@most_steps, other.most_steps) }
+}
+
+// The extremes of all the jobs.
+fn JobHeap.overall(self) -> Extremes {
+  claim if @is_in_order() { result.are_of(@items()) }
+
+  proof if @is_in_order() { the_top_has_the_extremes(self) }
+  @extremes_at(0)
+}
+
+fn JobHeap.peek(self) -> read Job? { (try @places.first()).job }
+
+fn JobHeap.push(edit self, take job: Job) {
+  claim if (old self).is_in_order() { @is_in_order() }
+  claim is_permutation(@items(), (old self).items() + [old job])
+
+  @places.push(Place { job })
+  @rise(@places.size - 1)
+}
+
+fn JobHeap.pop(edit self) -> Job? {
+  claim if (old self).is_in_order() {
+    @is_in_order() and identical(result, (old self).items().first())
+  }
+
+  claim (result is none) == (old @places).is_empty()
+  claim is_permutation(
+    if result is some(job) { @items() + [job] } else { @items() },
+    (old self).items(),
+  )
+
+  Place { job: last, .. } = try @places.pop()
+  if @places.is_empty() { return last }
+  prove identical(@items() + [last], (old self).items())
+  @rise((@places.size - 1) / 2)
+  @replace_first(last)
+}
+
+// Returns the first job, and puts this one in the heap instead.
+fn JobHeap.replace_first(edit self, take job: Job) -> Job {
+  require @places.size > 0
+
+  claim if (old self).is_in_order() { @is_in_order() }
+  claim identical(result, (old self).items()[0])
+  claim is_permutation(@items() + [result], (old self).items() + [old job])
+
+  first = replace(edit @places[0].job, job)
+  @refresh(0)
+  var at: Size = 0
+  while 2 * at + 1 < @places.size {
+    invariant is_permutation(@items() + [first], (old self).items() + [old job])
+    invariant if (old self).is_in_order() { @is_fresh_except(-1) and may_sink(@items(), at) }
+    decreases @places.size - at
+
+    (left, right) = (2 * at + 1, 2 * at + 2)
+    child = if right < @places.size and @goes_before(right, left) { right } else { left }
+    if not @goes_before(child, at) { break }
+
+    @swap_with_child(at, child)
+    at = child
+  }
+
+  first
+}
+
+fn JobHeap.into_list(take self) -> List<Job> {
+  claim identical(result, (old self).items())
+
+  var jobs = List<Job>()
+  jobs.reserve(@places.size + 1)
+  for at, place in take @places {
+    invariant identical(jobs, (old self).items()[..at])
+
+    jobs.push(take place.job)
+  }
+
+  jobs
+}
+
+fn JobHeap.shrink_to_fit(edit self) { @places.shrink_to_fit() }
+
+// Moves a job up to its place, and refreshes the extremes from where it was to the top.
+fn JobHeap.rise(edit self, start: Size) {
+  require start < @places.size
+
+  spec was_ready = (old self).is_fresh_except(start) and may_rise((old self).items(), start)
+
+  claim if was_ready { @is_in_order() }
+  claim is_permutation(@items(), (old self).items())
+  claim if is_heap((old self).items(), goes_before) { identical(@items(), (old self).items()) }
+
+  var at = start
+  while at > 0 {
+    invariant at < @places.size and is_permutation(@items(), (old self).items())
+    invariant if was_ready { @is_fresh_except(at) and may_rise(@items(), at) }
+    invariant if is_heap((old self).items(), goes_before) {
+      identical(@items(), (old self).items())
+    }
+
+    decreases at
+
+    parent = (at - 1) / 2
+    if @goes_before(at, parent) {
+      @swap_jobs(parent, at)
+    } else if @places[at].extremes == @fresh_extremes(at) {
+      return
+    }
+
+    @refresh(at)
+    at = parent
+  }
+
+  @refresh(0)
+}
+
+// The same jobs are still at or below `at`, so only the child's extremes change.
+fn JobHeap.swap_with_child(edit self, at: Size, child: Size) {
+  require 0 < child < @places.size, at == (child - 1) / 2
+
+  claim identical(@items(), (old self).items().swapped(at, child))
+  claim if (old self).is_fresh_except(-1) { @is_fresh_except(-1) }
+
+  @swap_jobs(at, child)
+  @refresh(child)
+  prove if (old self).is_fresh_except(-1) { @places[at].extremes == @fresh_extremes(at) }
+}
+
+fn JobHeap.goes_before(self, at: Size, other: Size) -> Bool {
+  require at < @places.size, other < @places.size
+
+  goes_before(@places[at].job, @places[other].job)
+}
+
+fn JobHeap.swap_jobs(edit self, at: Size, other: Size) {
+  require at < other < @places.size
+
+  claim identical(@items(), (old self).items().swapped(at, other))
+
+  @places.edit_two(at, other, (a, b) => swap(edit a.job, edit b.job))
+}
+
+fn JobHeap.refresh(edit self, at: Size) {
+  require at < @places.size
+
+  claim identical(@items(), (old self).items())
+
+  @places[at].extremes = @fresh_extremes(at)
+}
+
+fn JobHeap.fresh_extremes(self, at: Size) -> Extremes {
+  require at < @places.size
+
+  @places[at].job.extremes().merged(@extremes_at(2 * at + 1)).merged(@extremes_at(2 * at + 2))
+}
+
+fn JobHeap.extremes_at(self, at: Int) -> Extremes { @places.get(at)?.extremes else Extremes {} }
+
+// The claims use these definitions, which are never compiled.
+
+spec fn JobHeap.items(self) -> [Job] { @places.map(place => place.job) }
+
+spec fn JobHeap.is_in_order(self) -> Bool {
+  is_heap(@items(), goes_before) and @is_fresh_except(-1)
+}
+
+// Whether these are just the extremes of the jobs.
+spec fn Extremes.are_of(self, jobs: [Job]) -> Bool {
+  (every job in jobs { job.steps() <= @most_steps })
+    and (@most_steps == -1 or any job in jobs { job.steps() == @most_steps })
+}
+
+spec fn JobHeap.is_fresh_except(self, stale: Int) -> Bool {
+  every at in 0..@places.size { at == stale or @places[at].extremes == @fresh_extremes(at) }
+}
+
+// Whether the jobs are in heap order, except that this one may belong higher up.
+spec fn may_rise(jobs: [Job], at: Int) -> Bool {
+  every i in 1..jobs.size {
+    (i == at or not goes_before(jobs[i], jobs[(i - 1) / 2])) and passes_over(jobs, at, i)
+  }
+}
+
+// The same, for a job that may belong lower down.
+spec fn may_sink(jobs: [Job], at: Int) -> Bool {
+  every i in 1..jobs.size {
+    ((i - 1) / 2 == at or not goes_before(jobs[i], jobs[(i - 1) / 2])) and passes_over(jobs, at, i)
+  }
+}
+
+// If `i` is just below `at`, whether it's in order with the job just above `at`.
+spec fn passes_over(jobs: [Job], at: Int, i: Int) -> Bool {
+  if 0 < at < i < jobs.size and (i - 1) / 2 == at { not goes_before(jobs[i], jobs[(at - 1) / 2]) }
+}
+
+proof fn the_top_has_the_extremes(heap: JobHeap) {
+  require heap.is_fresh_except(-1)
+
+  claim heap.extremes_at(0).are_of(heap.items())
+
+  prove every at in 0..heap.places.size {
+    heap.items()[at].steps() <= heap.places[0].extremes.most_steps
+  } by {
+    the_top_covers(heap, at)
+  }
+
+  if heap.places.size > 0 { some_job_has_the_extremes(heap, 0) }
+}
+
+proof fn the_top_covers(heap: JobHeap, at: Int) {
+  require heap.is_fresh_except(-1), 0 <= at < heap.places.size
+
+  claim heap.places[0].extremes.merged(heap.places[at].extremes) == heap.places[0].extremes
+
+  if at > 0 { the_top_covers(heap, (at - 1) / 2) }
+}
+
+proof fn some_job_has_the_extremes(heap: JobHeap, at: Int) {
+  require heap.is_fresh_except(-1), 0 <= at < heap.places.size
+
+  claim any job in heap.items() { job.steps() == heap.places[at].extremes.most_steps }
+  decreases heap.places.size - at
+
+  if 2 * at + 1 < heap.places.size { some_job_has_the_extremes(heap, 2 * at + 1) }
+  if 2 * at + 2 < heap.places.size { some_job_has_the_extremes(heap, 2 * at + 2) }
+}
