@@ -123,6 +123,9 @@ pub fn Receiver.run(edit self, budget: Size) -> List<ReceiverReport> {
   // While an urgent frame is in its first turn, only urgent frames take steps.
   claim @queue.plan.puts_urgent_frames_first_since(old @queue.plan)
 
+  // Until a frame finishes, the budget limits the work too, however many frames wait.
+  claim if result.is_empty() { cost.steps() <= 100 * (budget + 2) }
+
   finished = see_off(edit @origins, @queue.run(budget))
   @free_spare_places()
   finished

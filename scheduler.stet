@@ -172,6 +172,9 @@ pub fn Scheduler.run(edit self, budget: Size) -> List<Report> {
   // While an urgent frame is in its first turn, only urgent frames take steps.
   claim @plan.puts_urgent_frames_first_since(old @plan)
 
+  // Until a frame finishes, the budget limits the work too, however many frames wait.
+  claim if result.is_empty() { cost.steps() <= 100 * (budget + 1) }
+
   proof slots_are_valid(@waiting.items(), @plan, @starts)
   proof rota.is_fair(@plan, budget)
   var finished = List<Report>(), left = budget
@@ -188,6 +191,7 @@ pub fn Scheduler.run(edit self, budget: Size) -> List<Report> {
     invariant @waiting.is_in_order() and agree(@waiting.items(), @plan.slots, @starts)
     invariant identical(@plan, (old @plan).after(budget - left)) and @spent == @plan.spent
     invariant @plan.finished == old @plan.finished + progress(finished)
+    invariant if finished.is_empty() { cost.steps() <= 100 * (budget - left) + 10 }
     decreases left
 
     spec lanes = @waiting
