@@ -18,6 +18,7 @@ Rules 1 to 7 hold for a Receiver just as they do for a Scheduler.
 10. Urgency changes only the order of the work. A frame that finishes has the same id, outcome and effort whether or not its kind is urgent.
 11. A Receiver with only urgent kinds answers just as it would with none.
 12. Giving up on nothing doesn't get slower as more frames wait, in a Scheduler or a Receiver, even after frames have finished or been dropped.
+13. Whatever my kinds, and however many frames wait, a budget takes at most a few times as long with urgent kinds as without.
 
 ## Other rules
 - A search that reaches the end with a bad checksum is over. It doesn't try other paths, since each try would be another chance for noise to pass the checksum.

@@ -128,7 +128,7 @@ bench/main.stet gave these for 1,000 frames of 64 bytes at each strength, with u
 | Recovered | 34.6% | 77.4% | 95.0% | 99.8% | 100% | 100% |
 | Mean steps | 734,704 | 326,123 | 89,556 | 14,544 | 1,469 | 626 |
 
-A step took about 9 ns on one core of a Xeon. A stubborn urgent frame and the frame that holds it take their steps alternately, which added about 12 ns to each. A waiting frame holds 12 bytes for each soft bit, so a frame with a megabyte of telemetry holds about 200 MB. Its place in the queue takes up to 160 bytes more, and the queue may keep spare places.
+A step took about 9 ns on one core of a Xeon. A stubborn urgent frame and the frame that holds it take their steps alternately, which added about 13 ns to each, however many frames were waiting. So a budget took up to 2.5 times as long with an urgent kind as without, or 4.5 times for silent frames, whose steps are the cheapest. A waiting frame holds 12 bytes for each soft bit, so a frame with a megabyte of telemetry holds about 200 MB. Its place in the queue takes up to 160 bytes more, and the queue may keep spare places.
 
 A `give_up` that drops nothing took under 50 ns, however many frames wait, so it's fine to call it after every piece. One that drops any frame rebuilds the queue. That takes time in proportion to all the waiting frames, which was 50 to 120 ns for each, plus the time to sort and free those that it drops. While it does, it needs room for the queue's places a second time. If a crowd waits and most calls would drop something, give up less often.
 
@@ -139,7 +139,11 @@ The proofs cover how frames are found, run and reported. That the search recover
 
 **Every call returns.** Nothing in the package panics or loops forever, on any arguments that fit their types. The exceptions are running out of memory, and the limits on counting, which are checked on every call (see below).
 
-A `give_up` that drops nothing does a fixed amount of work, in a Scheduler or a Receiver, whatever has happened before. No proof says how soon any other call returns, since a budget limits steps and not time. With a budget of `Size.largest()`, one frame of noise can keep a call busy for years.
+**Work.** These hold for a Scheduler and a Receiver, whatever its kinds and however many frames wait. They're in Stet's count of work, which is roughly passes of a loop, so times are only measured.
+- A `give_up` that drops nothing does at most a fixed amount.
+- A `run` that finishes no frame does at most a fixed amount for each step of its budget. That limit is loose, so how urgent kinds compare with none is only measured.
+
+No proof says how soon any other call returns. With a budget of `Size.largest()`, one frame of noise can keep a call busy for years.
 
 **Pauses**
 - However a Decoder's steps are divided up by pauses, it ends in exactly the state that it would have reached straight through, so its outcome and effort are the same.

@@ -1,8 +1,9 @@
-// A binary heap of jobs, which also knows the most steps that any of them has had.
+// A binary heap of jobs, which also knows the most steps that any of them has had, and the lowest
+// of their ceilings. Giving up and choosing a lane need those, and mustn't search a crowd for them.
 //
-// A running maximum wouldn't do, since it would take a search of the whole heap each time that its
-// job left. So each place has the extremes of its own job and all those below it, and a change
-// only has to mend one path. The library's Heap doesn't say which jobs it moves.
+// A running maximum or minimum wouldn't do, since it would take a search each time that its job
+// left. So each place has the extremes of its own job and all those below it, and a change only has
+// to mend one path. The library's Heap doesn't say which jobs it moves.
 
 part of scheduler
 
@@ -11,12 +12,17 @@ type JobHeap { places: List<Place> = [] }
 type Place { job: Job, extremes: Extremes = Extremes {} }
 
 // What's known of some jobs together. The defaults are for no jobs.
-data Extremes { most_steps: Int = -1 }
+data Extremes { most_steps: Int = -1, lowest_ceiling: Int = Int.max_value() }
 
-fn Job.extremes(self) -> Extremes { Extremes { most_steps: @steps() } }
+fn Job.extremes(self) -> Extremes {
+  Extremes { most_steps: @steps(), lowest_ceiling: @ceiling() }
+}
 
 fn Extremes.merged(self, other: Extremes) -> Extremes {
-  Extremes { most_steps: max(@most_steps, other.most_steps) }
+  Extremes {
+    most_steps: max(@most_steps, other.most_steps),
+    lowest_ceiling: min(@lowest_ceiling, other.lowest_ceiling),
+  }
 }
 
 // The extremes of all the jobs.
@@ -186,8 +192,14 @@ spec fn JobHeap.is_in_order(self) -> Bool {
 
 // Whether these are just the extremes of the jobs.
 spec fn Extremes.are_of(self, jobs: [Job]) -> Bool {
-  (every job in jobs { job.steps() <= @most_steps })
-    and (@most_steps == -1 or any job in jobs { job.steps() == @most_steps })
+  is_most_steps(@most_steps, jobs)
+    and (every job in jobs { @lowest_ceiling <= job.ceiling() })
+    and (@lowest_ceiling == Int.max_value() or any job in jobs { job.ceiling() == @lowest_ceiling })
+}
+
+spec fn is_most_steps(most: Int, jobs: [Job]) -> Bool {
+  (every job in jobs { job.steps() <= most })
+    and (most == -1 or any job in jobs { job.steps() == most })
 }
 
 spec fn JobHeap.is_fresh_except(self, stale: Int) -> Bool {
@@ -220,6 +232,7 @@ proof fn the_top_has_the_extremes(heap: JobHeap) {
 
   prove every at in 0..heap.places.size {
     heap.items()[at].steps() <= heap.places[0].extremes.most_steps
+      and heap.items()[at].ceiling() >= heap.places[0].extremes.lowest_ceiling
   } by {
     the_top_covers(heap, at)
   }
@@ -239,6 +252,7 @@ proof fn some_job_has_the_extremes(heap: JobHeap, at: Int) {
   require heap.is_fresh_except(-1), 0 <= at < heap.places.size
 
   claim any job in heap.items() { job.steps() == heap.places[at].extremes.most_steps }
+  claim any job in heap.items() { job.ceiling() == heap.places[at].extremes.lowest_ceiling }
   decreases heap.places.size - at
 
   if 2 * at + 1 < heap.places.size { some_job_has_the_extremes(heap, 2 * at + 1) }

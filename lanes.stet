@@ -45,13 +45,14 @@ fn Lanes.choose(self) -> Choice {
   // Each step that `other` takes raises its own ceiling, but not those of the jobs behind it.
   room = other.ceiling() - urgent.steps()
   if room <= 0 { return Choice { is_urgent: false, limit: 1 - room } }
-  limit = min(room, @others.room_behind_first(urgent.steps()))
-  if limit > 0 { Choice { is_urgent: true, limit } } else { Choice { is_urgent: false } }
+  lowest = @others.rest.overall().lowest_ceiling
+  if lowest <= urgent.steps() { return Choice { is_urgent: false } }
+  Choice { is_urgent: true, limit: min(room, lowest - urgent.steps()) }
 }
 
 // The most steps that any job has had, or -1 if none is waiting.
 fn Lanes.most_steps(self) -> Int {
-  claim if @is_in_order() { Extremes { most_steps: result }.are_of(@items()) }
+  claim if @is_in_order() { is_most_steps(result, @items()) }
 
   max(@urgent.most_steps(), @others.most_steps())
 }
@@ -117,32 +118,6 @@ fn Lane.reorder(edit self) {
     job = @first.take() else never
     @first = @rest.replace_first(job)
   }
-}
-
-// How many steps a rival that has had `steps` can take under the ceilings of all the jobs but the
-// first. It may fall short of the most, but it's positive if the rival can take any. It's for a
-// lane whose jobs have all had their first turns.
-fn Lane.room_behind_first(self, steps: Int) -> Int {
-  require steps >= 0
-
-  claim if @is_in_order() and @first is some(first) and not first.is_in_first_turn() {
-    if result > 0 {
-      every job in @rest.items() { steps + result <= job.steps() + job.turn_size }
-    } else {
-      any job in @rest.items() { job.steps() + job.turn_size <= steps }
-    }
-  }
-
-  second = @rest.peek() else return max_steps
-
-  // No ceiling is below the second job's `turn_end`. Unless its turn was cut short, that's also its
-  // own ceiling, so there's seldom any need to search.
-  if steps < second.turn_end { return second.turn_end - steps }
-  if steps >= second.ceiling() { return 0 }
-  var lowest = second.ceiling()
-  for place in @rest.places { lowest = min(lowest, place.job.ceiling()) }
-
-  lowest - steps
 }
 
 fn Lane.reports(self) -> List<Report> {

@@ -127,7 +127,7 @@ pub fn Receiver.run(edit self, budget: Size) -> List<ReceiverReport> {
   claim if result.is_empty() { cost.steps() <= 100 * (budget + 2) }
 
   finished = see_off(edit @origins, @queue.run(budget))
-  @free_spare_places()
+  if not finished.is_empty() { @free_spare_places() }
   finished
 }
 
