@@ -62,7 +62,7 @@ A `Receiver` finds each frame by its sync word, turns it the right way up and me
       for piece in stream.chunks(100) {
         receiver.feed(piece)
         print_reports(receiver.run(1000))
-        print_reports(receiver.give_up(100_000))  // False frames would wait forever.
+        print_reports(receiver.give_up(100_000))  // See "Giving up" to choose this number.
       }
 
       receiver.end_pass()
@@ -80,6 +80,28 @@ It prints:
 In simulations at 60 percent, the usual word was missed about once in 90 times at 0.5 dB, once in 250 at 1 dB, and never in 10,000 at 2 dB. It matched falsely about once in 6 million soft bits of noise, and once in 2 million of clean random bits. Its first four bytes matched noise once in 4,500, and its first two once in 90. A false frame is as large as a real one, and a frame's own bits can match too. So give a kind with a megabyte of telemetry a longer word, or each of its beacons may start several false frames of 200 MB.
 
 **Fading.** A Receiver fits each frame's metric to its quietest stretch, as "An amplitude" below says, so a strong beacon that fades or grows is still released. No choice suits every fade. A short dip that doesn't fill a group of 64 soft bits, or a fade into the noise, can still lose a frame.
+
+## Giving up
+A false frame may never finish, so a station that keeps listening has to give up on some. `give_up(min_steps)` drops the waiting frames that have had that many steps, whatever their kind, and whether they're real or false. No number suits every station.
+
+**The limits.** The example's 100,000 suits its short kind and its long sync word, but it fails in both ways elsewhere:
+- **Too low a number drops real frames, even clean ones.** A noiseless beacon of 16,384 bytes needs 131,135 steps, so the example's loop drops it.
+- **Too high a number drops nothing, and memory keeps growing.** False frames share the budget, so if they come often, none gets that far. With the word `1a cf fc 1d` and 200 bytes, 5 million soft bits of noise left over 1,000 of them waiting, at 40 KB each, and the loop dropped none.
+
+**To choose the number,** keep it between these two:
+- Well above what your longest kind needs. A clean frame takes `frame_size(code, bytes) / 2` steps, and a faint one takes many times that. In "What to expect", the mean was 25 times as many at 2 dB and 150 times at 1.5 dB, and some frames need far more than the mean. A dropout costs steps too.
+- Well below the steps that you run for each frame that won't finish. The example runs 10 steps for each soft bit, and `1a cf fc 1d` matches noise once in 4,500, so that's 45,000. Real frames' steps come out of the same budget.
+
+If no number fits, make false matches rarer with a longer sync word or a higher percent, or run a larger budget. Or give a long kind a Receiver of its own, so that it can have its own number.
+
+**When frames pile up,** lower the number. The frames that are waiting are `next_id()` less the reports that you've had from `run` and `give_up`, so count those. This keeps them to 200, by dropping at least half, starting with those that have had the most steps:
+
+    if receiver.next_id() - reported > 200 {
+      steps = receiver.unfinished().map(report => report.effort.steps).sorted()
+      reported += receiver.give_up(steps[steps.size / 2]).size
+    }
+
+If one piece can bring hundreds of frames, use `while` in place of `if`. Real frames that are faint or long may be dropped too. Frames with equal steps go together, so if most have had none, this drops them all. `unfinished` lists every waiting frame, so don't call it after each piece just to count them.
 
 ## Urgent kinds
 Short frames usually have their turns first, so a tight budget may never reach a long one. If that's the one that you need during the pass, mark its kind as urgent:

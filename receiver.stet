@@ -144,7 +144,8 @@ pub fn Receiver.unfinished(self) -> List<ReceiverReport> {
 
 // Drops the waiting frames that have had at least `min_steps`, which by default is all of them.
 // Reports them as unfinished, in order of their ids. A station that keeps listening needs this,
-// since the frame of a false match could otherwise wait forever.
+// since the frame of a false match could otherwise wait forever. Too low a number drops long frames
+// that are clean, and too high a one may never be reached, so see "Giving up" in README.md.
 pub fn Receiver.give_up(edit self, min_steps: Size = 0) -> List<ReceiverReport> {
   claim @spent() == (old self).spent()
   claim @has_reported_since(old self, result)

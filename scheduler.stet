@@ -242,7 +242,8 @@ pub fn Scheduler.unfinished(self) -> List<Report> {
 
 // Drops the waiting frames that have had at least `min_steps`, which by default is all of them.
 // Reports them as unfinished, in order of their ids. A station that keeps adding frames needs this,
-// since a frame of pure noise would otherwise wait forever.
+// since a frame of pure noise would otherwise wait forever. Too low a number drops long frames that
+// are clean, and too high a one may never be reached, so see "Giving up" in README.md.
 pub fn Scheduler.give_up(edit self, min_steps: Size = 0) -> List<Report> {
   claim @spent == old @spent
   claim total_steps(result) + @waiting_steps() == (old self).waiting_steps()
