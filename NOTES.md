@@ -1,10 +1,10 @@
 # Notes
 
 ## Open questions about the spec
-- Should a stubborn urgent frame be allowed to hold up the others? The ticket for urgent kinds puts an urgent frame's turn ahead of theirs, with no limit. But one false match of an urgent kind would then take the whole budget until it was given up on, which breaks rule 5, and the ticket doesn't lift that rule. So rule 5 stands, and an urgent frame waits just where its next step would break it. That never happens in its first turn. If you want more for urgent frames, say how rule 5 should change.
+None.
 
 ## Rules that must always hold
-Rules 1 to 7 hold for a Receiver just as they do for a Scheduler.
+Rules 1 to 7 hold for a Receiver just as they do for a Scheduler, even for urgent frames.
 
 1. Pausing a frame and resuming it gives me the same result and step count as running it straight through, whether I pause it or a Scheduler does. It makes no difference how I split up a budget.
 2. My frames together never take more steps than the budget that I gave.
