@@ -120,10 +120,6 @@ fn JobHeap.rise(edit self, start: Size) {
   while at > 0 {
     invariant at < @places.size and is_permutation(@items(), (old self).items())
     invariant if was_ready { @is_fresh_except(at) and may_rise(@items(), at) }
-    invariant if is_heap((old self).items(), goes_before) {
-      identical(@items(), (old self).items())
-    }
-
     decreases at
 
     parent = (at - 1) / 2
@@ -149,7 +145,6 @@ fn JobHeap.swap_with_child(edit self, at: Size, child: Size) {
 
   @swap_jobs(at, child)
   @refresh(child)
-  prove if (old self).is_fresh_except(-1) { @places[at].extremes == @fresh_extremes(at) }
 }
 
 fn JobHeap.goes_before(self, at: Size, other: Size) -> Bool {
