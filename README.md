@@ -211,6 +211,7 @@ proved.stet has the claims that compare several calls.
 
 ## What's only tested
 - That the search is Fano's algorithm, by comparing its path and its counts with a textbook version's, and that it recovers faint frames. No proof says that released telemetry is what was sent.
+- That a Receiver recovers beacons that fade, and hard bits at full scale. What's proved is which soft bits and which metric it decodes them with.
 - That a frame takes 12 bytes for each soft bit, that it doesn't grow while it waits in a Scheduler, and that its decoder is freed once it has left. memory.tests counts the bytes that are allocated.
 - That a Receiver's memory doesn't grow as it listens, or with the frames that it has reported. That small pieces aren't much slower than large ones is only measured.
 - That two whole Receivers agree over many calls, if one has only urgent kinds and the other has none. What's proved is the choice of steps in each `run`.

@@ -57,7 +57,7 @@ fn JobHeap.pop(edit self) -> Job? {
   Place { job: last, .. } = try @places.pop()
   if @places.is_empty() { return last }
   prove identical(@items() + [last], (old self).items())
-  @rise((@places.size - 1) / 2)
+  @rise((@places.size - 1) / 2)  // This only takes `last` out of the extremes above it.
   @replace_first(last)
 }
 
@@ -94,7 +94,7 @@ fn JobHeap.into_list(take self) -> List<Job> {
   claim identical(result, (old self).items())
 
   var jobs = List<Job>()
-  jobs.reserve(@places.size + 1)
+  jobs.reserve(@places.size + 1)  // A lane adds its first job.
   for at, place in take @places {
     invariant identical(jobs, (old self).items()[..at])
 
@@ -106,7 +106,8 @@ fn JobHeap.into_list(take self) -> List<Job> {
 
 fn JobHeap.shrink_to_fit(edit self) { @places.shrink_to_fit() }
 
-// Moves a job up to its place, and refreshes the extremes from where it was to the top.
+// Moves a job up to its place, and refreshes the extremes on the way. It stops at the first place
+// where nothing changes, so that filling a heap seldom has to go far.
 fn JobHeap.rise(edit self, start: Size) {
   require start < @places.size
 
