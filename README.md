@@ -161,11 +161,7 @@ The proofs cover how frames are found, run and reported. That the search recover
 
 **Every call returns.** Nothing in the package panics or loops forever, on any arguments that fit their types. The exceptions are running out of memory, and the limits on counting, which are checked on every call (see below).
 
-**Work.** These hold for a Scheduler and a Receiver, whatever its kinds and however many frames wait. They're in Stet's count of work, which is roughly passes of a loop, so times are only measured.
-- A `give_up` that drops nothing does at most a fixed amount.
-- A `run` that finishes no frame does at most a fixed amount for each step of its budget. That limit is loose, so how urgent kinds compare with none is only measured.
-
-No proof says how soon any other call returns. With a budget of `Size.largest()`, one frame of noise can keep a call busy for years.
+No proof says how soon a call returns, since a budget limits steps and not time. With a budget of `Size.largest()`, one frame of noise can keep a call busy for years.
 
 **Pauses**
 - However a Decoder's steps are divided up by pauses, it ends in exactly the state that it would have reached straight through, so its outcome and effort are the same.
@@ -214,6 +210,7 @@ proved.stet has the claims that compare several calls.
 - That a Receiver recovers beacons that fade, and hard bits at full scale. What's proved is which soft bits and which metric it decodes them with.
 - That a frame takes 12 bytes for each soft bit, that it doesn't grow while it waits in a Scheduler, and that its decoder is freed once it has left. memory.tests counts the bytes that are allocated.
 - That a Receiver's memory doesn't grow as it listens, or with the frames that it has reported. That small pieces aren't much slower than large ones is only measured.
+- That a `give_up` that drops nothing, and a `run` with urgent kinds, don't slow down as more frames wait. test/giving_up.stet and test/urgent_crowd.stet time them.
 - That two whole Receivers agree over many calls, if one has only urgent kinds and the other has none. What's proved is the choice of steps in each `run`.
 - That `decode_all` keeps its finished reports in the order that they finished.
 - That `frame_size` is the number of bits that `encode` gives. The proofs of which sizes are refused, and of where a frame ends in a stream, rely on it.

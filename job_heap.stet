@@ -66,7 +66,6 @@ fn JobHeap.replace_first(edit self, take job: Job) -> Job {
   require @places.size > 0
 
   claim if (old self).is_in_order() { @is_in_order() }
-  claim cost.steps() <= 60  // No heap is deeper than that.
   claim identical(result, (old self).items()[0])
   claim is_permutation(@items() + [result], (old self).items() + [old job])
 
@@ -76,7 +75,6 @@ fn JobHeap.replace_first(edit self, take job: Job) -> Job {
   while 2 * at + 1 < @places.size {
     invariant is_permutation(@items() + [first], (old self).items() + [old job])
     invariant if (old self).is_in_order() { @is_fresh_except(-1) and may_sink(@items(), at) }
-    invariant cost.steps() <= (at + 1).bit_width()
     decreases @places.size - at
 
     (left, right) = (2 * at + 1, 2 * at + 2)

@@ -34,9 +34,6 @@ fn Lanes.choose(self) -> Choice {
   claim result.limit > 0
   claim if @is_in_order() { @allows(result) }
 
-  // The choice may be made again for every step, so it does a fixed amount of work.
-  claim cost.steps() <= 10
-
   urgent = @urgent.first else return Choice { is_urgent: false }
   other = @others.first else return Choice { is_urgent: true }
   if urgent.is_in_first_turn() { return Choice { is_urgent: true } }

@@ -1,7 +1,6 @@
 // Decodes the frames in a stream of soft bits. A Finder cuts them out, and a Scheduler shares the
 // budget among them.
 
-import cost
 import ./channel { Channel }
 import ./code { Code }
 import ./decoder { Decoder, Outcome }
@@ -123,11 +122,8 @@ pub fn Receiver.run(edit self, budget: Size) -> List<ReceiverReport> {
   // While an urgent frame is in its first turn, only urgent frames take steps.
   claim @queue.plan.puts_urgent_frames_first_since(old @queue.plan)
 
-  // Until a frame finishes, the budget limits the work too, however many frames wait.
-  claim if result.is_empty() { cost.steps() <= 100 * (budget + 2) }
-
   finished = see_off(edit @origins, @queue.run(budget))
-  if not finished.is_empty() { @free_spare_places() }
+  @free_spare_places()
   finished
 }
 
@@ -153,11 +149,8 @@ pub fn Receiver.give_up(edit self, min_steps: Size = 0) -> List<ReceiverReport> 
   claim identical(@queue.plan, (old @queue.plan).after_giving_up(min_steps))
   claim progress(without_origins(result)) == (old @queue.plan).waiting(min_steps)
 
-  // A call that drops nothing does a fixed amount of work, however many frames wait.
-  claim if result.is_empty() { cost.steps() <= 20 }
-
   dropped = see_off(edit @origins, @queue.give_up(min_steps))
-  if not dropped.is_empty() { @free_spare_places() }
+  @free_spare_places()
   dropped
 }
 

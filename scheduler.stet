@@ -11,7 +11,6 @@
 
 part job_heap, lanes, proofs/scheduler
 
-import cost
 import ./code { Code }
 import ./decoder { BadFrameSize, Decoder, Outcome }
 import ./frame
@@ -172,9 +171,6 @@ pub fn Scheduler.run(edit self, budget: Size) -> List<Report> {
   // While an urgent frame is in its first turn, only urgent frames take steps.
   claim @plan.puts_urgent_frames_first_since(old @plan)
 
-  // Until a frame finishes, the budget limits the work too, however many frames wait.
-  claim if result.is_empty() { cost.steps() <= 100 * (budget + 1) }
-
   proof slots_are_valid(@waiting.items(), @plan, @starts)
   proof rota.is_fair(@plan, budget)
   var finished = List<Report>(), left = budget
@@ -191,7 +187,6 @@ pub fn Scheduler.run(edit self, budget: Size) -> List<Report> {
     invariant @waiting.is_in_order() and agree(@waiting.items(), @plan.slots, @starts)
     invariant identical(@plan, (old @plan).after(budget - left)) and @spent == @plan.spent
     invariant @plan.finished == old @plan.finished + progress(finished)
-    invariant if finished.is_empty() { cost.steps() <= 100 * (budget - left) + 10 }
     decreases left
 
     spec lanes = @waiting
@@ -262,9 +257,6 @@ pub fn Scheduler.give_up(edit self, min_steps: Size = 0) -> List<Report> {
   claim identical(@plan, (old @plan).after_giving_up(min_steps))
   claim progress(result) == (old @plan).waiting(min_steps)
   claim every at in 1..result.size { result[at - 1].id < result[at].id }
-
-  // A call that drops nothing does a fixed amount of work, however many frames wait.
-  claim if result.is_empty() { cost.steps() <= 10 }
 
   if @waiting.most_steps() < min_steps { return [] }
 

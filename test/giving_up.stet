@@ -1,6 +1,7 @@
 // Gives up on nothing, again and again, while a crowd of frames waits.
 
 import fano
+import random
 
 const code: fano.Code = fano.layland_lushbaugh
 const crowd_size = 30_000
@@ -25,10 +26,61 @@ fn give_up_in_turn(give_up: fn(Size) -> List<Size>) {
   Console.print("200,000 calls dropped nothing in {idle_time}")
 }
 
+fn soft_bits(bits: [Bool]) -> List<i8> {
+  bits.map(bit => if bit { i8(32) } else { i8(-32) })
+}
+
+fn sync_bits(word: [u8]) -> List<i8> {
+  soft_bits(word.flat_map(byte => List.filled_by(8, at => byte & (0x80 >> at) != 0)))
+}
+
+// Short frames of any urgency interrupt each other, and then finish or are dropped, while a crowd
+// waits for its first step. So the frame with the most steps keeps leaving, and a queue that had to
+// search for the next would be slow. It counts slow calls, since a busy machine can delay a few.
+fn give_up_as_frames_come_and_go(seed: Int) {
+  var rng = random.new(seed), slow_calls = 0
+  (words, sizes) = (List.filled_by(4, _ => rng.bytes(8)), [1, 2, 4, 8])
+  is_crowd_urgent = rng.below(2) == 0
+  kinds = List.filled_by(4, at => {
+    fano.Kind.new(words[at], sizes[at], 100, is_crowd_urgent or (at < 3 and rng.below(2) == 0))
+  })
+
+  var receiver = fano.Receiver.new(code, kinds)
+  silent_beacon = sync_bits(words[3]) + List.filled(fano.frame_size(code, 8), i8(0))
+  for _ in 0..crowd_size { receiver.feed(silent_beacon) }
+
+  var needed = 0  // The steps that would finish all the short frames.
+  for _ in 0..1000 {
+    for _ in 0..rng.between(1, 4) {
+      (kind, budget) = (rng.below(3), rng.between(1, 60))
+      bits = fano.encode(code, rng.bytes(sizes[kind]))
+      receiver.feed(sync_bits(words[kind]) + soft_bits(bits))
+      _ = receiver.run(budget)
+      needed += bits.size / 2 - budget
+    }
+
+    if rng.below(10) == 0 {
+      needed -= receiver.give_up(1).sum(report => {
+        fano.frame_size(code, sizes[report.kind]) / 2 - report.effort.steps
+      })
+    } else {
+      _ = receiver.run(replace(edit needed, 0))
+    }
+
+    start = Clock.monotonic()
+    dropped = receiver.give_up(1)
+    if Clock.monotonic() - start > 20us { slow_calls += 1 }
+    if not dropped.is_empty() { panic("a frame was left partway") }
+  }
+
+  if slow_calls > 50 { panic("dropping nothing was often slow") }
+}
+
 fn main() {
-  word = fano.usual_sync_word.flat_map(byte => List.filled_by(8, at => byte & (0x80 >> at) != 0))
+  for seed in 0..4 { give_up_as_frames_come_and_go(seed) }
+
   silence = List.filled(fano.frame_size(code, 8), i8(0))
-  beacon = word.map(bit => if bit { i8(32) } else { i8(-32) }) + silence
+  beacon = sync_bits(fano.usual_sync_word) + silence
 
   var receiver = fano.Receiver.new(code, [fano.Kind.new(fano.usual_sync_word, 8)])
   for _ in 0..crowd_size { receiver.feed(beacon) }

@@ -1,6 +1,7 @@
 // Runs small budgets while frames of an urgent kind, and of others, pile up.
 
 import fano
+import random
 
 const code: fano.Code = fano.layland_lushbaugh
 
@@ -37,4 +38,37 @@ fn interrupt_a_turn_in_every_round() {
   Console.print("40 million steps among 30,000 frames took {Clock.monotonic() - start}")
 }
 
-fn main() { interrupt_a_turn_in_every_round() }
+fn time_to_run(edit receiver: fano.Receiver, budget: Size) -> Duration {
+  start = Clock.monotonic()
+  _ = receiver.run(budget)
+  Clock.monotonic() - start
+}
+
+// Two receivers hear the same beacons, of random kinds, and one has no urgent kind. The other takes
+// up to 5 times as long. It counts calls that take far longer, so a busy machine makes no
+// difference.
+fn compare_with_no_urgency(seed: Int) {
+  var rng = random.new(seed), slow_calls = 0
+  (count, steps_per_bit) = (rng.between(3, 5), u16(rng.between(1, 4)))
+  words = List.filled_by(count, _ => rng.bytes(8))
+  sizes = List.filled_by(count, _ => Size(rng.between(4, 12)))
+  urgency = List.filled_by(count, at => at == 0 or (at > 2 and rng.below(2) == 0))
+  plain_kinds = List.filled_by(count, at => fano.Kind.new(words[at], sizes[at], 100))
+  mixed_kinds = List.filled_by(count, at => fano.Kind.new(words[at], sizes[at], 100, urgency[at]))
+
+  var plain = fano.Receiver.new(code, plain_kinds, 4, steps_per_bit)
+  var mixed = fano.Receiver.new(code, mixed_kinds, 4, steps_per_bit)
+  for _ in 0..10_000 {
+    (kind, budget) = (rng.below(count), Int(steps_per_bit) * rng.between(200, 600))
+    beacon = silent_beacon(words[kind], sizes[kind])
+    plain.feed(beacon)
+    mixed.feed(beacon)
+    if time_to_run(edit mixed, budget) > time_to_run(edit plain, budget) * 20 { slow_calls += 1 }
+    if slow_calls > 300 { panic("urgency made many calls 20 times as slow") }
+  }
+}
+
+fn main() {
+  for seed in 0..8 { compare_with_no_urgency(seed) }
+  interrupt_a_turn_in_every_round()
+}
