@@ -210,7 +210,7 @@ proved.stet has the claims that compare several calls.
 - That a Receiver recovers beacons that fade, and hard bits at full scale. What's proved is which soft bits and which metric it decodes them with.
 - That a frame takes 12 bytes for each soft bit, that it doesn't grow while it waits in a Scheduler, and that its decoder is freed once it has left. memory.tests counts the bytes that are allocated.
 - That a Receiver's memory doesn't grow as it listens, or with the frames that it has reported. That small pieces aren't much slower than large ones is only measured.
-- That a `give_up` that drops nothing, and a `run` with urgent kinds, don't slow down as more frames wait. test/giving_up.stet and test/urgent_crowd.stet time them.
+- That a `give_up` that drops nothing, and a `run` with urgent kinds, don't slow down as more frames wait. test/give_up_speed.stet and test/urgent_speed.stet time them.
 - That two whole Receivers agree over many calls, if one has only urgent kinds and the other has none. What's proved is the choice of steps in each `run`.
 - That `decode_all` keeps its finished reports in the order that they finished.
 - That `frame_size` is the number of bits that `encode` gives. The proofs of which sizes are refused, and of where a frame ends in a stream, rely on it.

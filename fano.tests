@@ -1,5 +1,6 @@
 import random
-import ./samples { Sample, bits_of, dump, heard, noiseless, silent, usual_metric }
+import ./samples { Sample, dump, heard, noiseless, silent, usual_metric }
+import ./test/support/beacons { beacon_bits, silent_frame }
 
 // Gives each report's id, outcome and steps.
 fn decode_samples(frames: [Sample], budget: Size) -> List<(Size, Outcome, Int)> {
@@ -63,9 +64,8 @@ test "a larger budget only adds to the end of the finished frames" (seed: u32) {
 
 test "no frames, or no budget" {
   metric = Metric.new(Channel.at_db(2.0))
-  silence = List.filled(frame_size(layland_lushbaugh, 8), i8(0))
   expect decode_all(layland_lushbaugh, metric, [], 1000) == []
-  expect decode_all(layland_lushbaugh, metric, [silence], 0)
+  expect decode_all(layland_lushbaugh, metric, [silent_frame(8)], 0)
     == [Report { id: 0, outcome: :unfinished, effort: Effort {} }]
 }
 
@@ -157,7 +157,7 @@ test "a receiver recovers faint frames, wherever they start and whatever their l
   for number in 0..200 {
     telemetry = rng.bytes(16)
     gap = link.transmit(List.filled_by(rng.below(50), _ => rng.below(2) == 0), edit rng)
-    bits = bits_of(usual_sync_word) + encode(layland_lushbaugh, telemetry)
+    bits = beacon_bits(telemetry)
     station.feed(gap + link.transmit(bits.map(bit => bit == (number % 2 == 0)), edit rng))
     sent.push((fed + gap.size, :released(telemetry)))
     fed += gap.size + bits.size

@@ -1,6 +1,7 @@
 import ./code { layland_lushbaugh }
 import ./kind { usual_sync_word }
-import ./samples { beacon, dump, noiseless, silence }
+import ./samples { dump, noiseless }
+import ./test/support/beacons { beacon, silence, sync_word_alone }
 
 // Its kinds have the usual sync word, and these sizes of telemetry.
 fn finder_of(sizes: [Int]) -> Finder {
@@ -37,23 +38,23 @@ test "an upside-down frame is turned over, and full scale becomes 126" {
 
 test "the level counts the sync word, and leaves out the soft bits that were lost" {
   var finder = finder_of([8])
-  found = finder.feed(beacon("battery!", 10)[..64] + silence(190) + beacon("battery!", 41)[254..])
+  found = finder.feed(sync_word_alone(10) + silence(190) + beacon("battery!", 41)[254..])
   expect found.map(each => each.origin.level) == [25.5]
 }
 
 test "the sync word counts toward the amplitude, and a frame with no full group has its level" {
   var finder = finder_of([8])
-  quiet_word = beacon("battery!", 10)[..64] + beacon("battery!", 100)[64..]
+  quiet_word = sync_word_alone(10) + beacon("battery!", 100)[64..]
   expect finder.feed(quiet_word).map(each => each.amplitude) == [20.0]
 
-  _ = finder.feed(silence(1) + beacon("battery!", 10)[1..64])
+  _ = finder.feed(silence(1) + sync_word_alone(10)[1..])
   expect finder.end_pass().map(each => each.amplitude) == [10.0]
 }
 
 // A byte of telemetry takes 16 soft bits, so kind 0's first frame ends with the others' second.
 test "frames come in the order that they end, and a tie goes to the lower kind" {
   var finder = finder_of([12, 8, 8])
-  found = finder.feed(beacon("battery!")[..64] + beacon("battery!") + silence(64))
+  found = finder.feed(sync_word_alone() + beacon("battery!") + silence(64))
   expect places(found) == [(1, 0), (2, 0), (0, 0), (1, 64), (2, 64), (0, 64)]
 }
 
@@ -96,7 +97,7 @@ test "a frame that ends with the pass is only found once" {
 
 test "frames that are cut short come in the order that they would have ended" {
   var finder = finder_of([12, 8, 8])
-  word = beacon("battery!")[..64]
+  word = sync_word_alone()
   expect finder.feed(word + word) == []
   expect places(finder.end_pass()) == [(1, 0), (2, 0), (0, 0), (1, 64), (2, 64), (0, 64)]
 }

@@ -1,6 +1,5 @@
-import ./samples { at_level, bits_of, damaged, dump }
-
-fn usual_word(level: i8 = 32) -> List<i8> { at_level(bits_of(usual_sync_word), level) }
+import ./samples { dump }
+import ./test/support/beacons { damaged, silence, sync_word_alone }
 
 test "a kind has to be within its limits" {
   expect Kind.new(dump(1), 8) fails :sync_word_size(1)
@@ -16,30 +15,30 @@ test "a kind has to be within its limits" {
 test "a kind can be at any of its limits" {
   word = dump(each(2, 32))
   kind = Kind.new(word, each(1, 1_048_576), each(1, 100))
-  expect kind.polarity_of(at_level(bits_of(word))) == :upright
+  expect kind.polarity_of(sync_word_alone(word: word)) == :upright
 }
 
 test "a sync word matches either way up, at any level" {
   kind = Kind.new(usual_sync_word, 8, 100)
   level: i8 = each(1, 32, 127)
-  expect kind.polarity_of(usual_word(level)) == :upright
-  expect kind.polarity_of(usual_word(-level)) == :upside_down
+  expect kind.polarity_of(sync_word_alone(level)) == :upright
+  expect kind.polarity_of(sync_word_alone(-level)) == :upside_down
 }
 
 test "by default, 12 of the usual word's bits can be wrong, and 13 can't" {
   kind = Kind.new(usual_sync_word, 8)
-  expect kind.polarity_of(damaged(usual_word(), 12)) == :upright
-  expect kind.polarity_of(damaged(usual_word(), 13)) is none
+  expect kind.polarity_of(damaged(sync_word_alone(), 12)) == :upright
+  expect kind.polarity_of(damaged(sync_word_alone(), 13)) is none
 }
 
 test "exactly the percent is a match" {
   kind = Kind.new(usual_sync_word, 8, 75)
-  expect kind.polarity_of(damaged(usual_word(), 8)) == :upright
-  expect kind.polarity_of(damaged(usual_word(), 9)) is none
+  expect kind.polarity_of(damaged(sync_word_alone(), 8)) == :upright
+  expect kind.polarity_of(damaged(sync_word_alone(), 9)) is none
 }
 
 test "silence never matches" {
-  expect Kind.new(usual_sync_word, 8, 1).polarity_of(List.filled(64, i8(0))) is none
+  expect Kind.new(usual_sync_word, 8, 1).polarity_of(silence(64)) is none
 }
 
 test "the loudest soft bits match the longest word" {

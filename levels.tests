@@ -3,11 +3,11 @@
 import random
 import ./channel { Channel }
 import ./code { layland_lushbaugh }
-import ./frame
 import ./kind { Kind, usual_sync_word }
 import ./receiver { Receiver, ReceiverReport }
-import ./samples { beacon, bits_of, dump }
+import ./samples { dump }
 import ./search { Effort }
+import ./test/support/beacons { beacon, beacon_bits }
 
 // The report of the one beacon in this stream, which has to be released.
 fn released(soft: [i8], telemetry: [u8]) -> ReceiverReport {
@@ -100,7 +100,7 @@ fn hard_beacons_released(one: i8, zero: i8, seed: u32) -> Int {
   var rng = random.new(seed)
   var receiver = Receiver.new(layland_lushbaugh, [Kind.new(usual_sync_word, 8)])
   for _ in 0..100 {
-    bits = bits_of(usual_sync_word) + frame.encode(layland_lushbaugh, rng.bytes(8))
+    bits = beacon_bits(rng.bytes(8))
     soft = Channel.at_db(3.0).transmit(bits, edit rng)
     receiver.feed(soft.map(bit => if bit > 0 { one } else { zero }))
   }

@@ -5,8 +5,9 @@ import sim
 import ./code { layland_lushbaugh }
 import ./kind { Kind, usual_sync_word }
 import ./receiver { Receiver }
-import ./samples { Sample, beacon, clean, corrupt, hopeless, silence }
+import ./samples { Sample, clean, corrupt, hopeless }
 import ./scheduler { Scheduler }
+import ./test/support/beacons { beacon, silence, silent_beacon, sync_word_alone }
 
 // README.md promises these.
 const bytes_per_soft_bit = 12
@@ -101,7 +102,7 @@ test "a receiver keeps no more than two of its longest beacons" {
 test "a receiver's frames allocate nothing while they wait and take turns" {
   var receiver = seasoned_receiver()
   for _ in 0..3 {
-    receiver.feed(beacon("battery!")[..64])
+    receiver.feed(sync_word_alone())
     receiver.end_pass()
   }
 
@@ -148,8 +149,8 @@ test "a stubborn frame doesn't keep a crowd's places in a receiver" {
   is_urgent = each(false, true)
   var crowded = seasoned_receiver(is_urgent), quiet = seasoned_receiver(is_urgent)
   one = beacon("battery!")
-  crowded.feed(one[..64] + silence(254))
-  quiet.feed(one[..64] + silence(254))
+  crowded.feed(silent_beacon(8))
+  quiet.feed(silent_beacon(8))
   for _ in 0..500 { crowded.feed(one) }
   crowded.end_pass()
   quiet.end_pass()

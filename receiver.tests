@@ -1,12 +1,11 @@
 import ./code { layland_lushbaugh }
 import ./kind { usual_sync_word }
-import ./samples { at_level, beacon, bits_of, damaged, dump, silence }
+import ./samples { dump }
+import ./test/support/beacons { beacon, damaged, short_word, silence, sync_word_alone }
 
 fn usual_receiver(percent: Int = 60) -> Receiver {
   Receiver.new(layland_lushbaugh, [Kind.new(usual_sync_word, 8, percent)])
 }
-
-fn sync_word_alone() -> List<i8> { at_level(bits_of(usual_sync_word)) }
 
 // The report of a frame of kind 0 and level 32, which was neither upside down nor cut short.
 fn plain_report(id: Size, position: Size, take outcome: Outcome, effort: Effort) -> ReceiverReport {
@@ -68,7 +67,6 @@ test "a false match doesn't hide a real one" {
 }
 
 test "kinds share a budget, and their ids go in the order that frames end" {
-  short_word: List<u8> = [0x1a, 0xcf, 0xfc, 0x1d]
   kinds = [Kind.new(usual_sync_word, 64), Kind.new(short_word, 8, 80)]
   var receiver = Receiver.new(layland_lushbaugh, kinds)
   receiver.feed(sync_word_alone() + beacon("battery!", word: short_word) + beacon(dump(64)))
@@ -103,7 +101,7 @@ test "no sync word spans two passes" {
 
 test "ending a pass twice queues a frame once" {
   var receiver = usual_receiver()
-  receiver.feed(beacon("battery!")[..64])
+  receiver.feed(sync_word_alone())
   receiver.end_pass()
   receiver.end_pass()
   expect receiver.next_id() == 1

@@ -2,6 +2,7 @@ import random
 import ./channel { Channel }
 import ./code { layland_lushbaugh }
 import ./metric { Spacing }
+import ./test/support/beacons { at_level }
 import ./textbook
 
 fn Search.path(self) -> List<Bool> { @nodes[..@depth].map(node => node.history & 1 == 1) }
@@ -25,7 +26,7 @@ fn expect_textbook_moves(generators: [u64; 2], metric: Metric, soft: [i8], limit
 type ShortMessage = List<u8> where it.size <= 32
 
 test "a clean signal takes one step for each bit" (code: Code, message: ShortMessage) {
-  soft = code.convolve(message).map(bit => if bit { i8(32) } else { i8(-32) })
+  soft = at_level(code.convolve(message))
   var search = Search.new(code, Metric.new(Channel.at_db(3.0)), soft)
   search.run(1_000_000)
   expect search.effort == Effort { steps: soft.size / 2 }
@@ -34,7 +35,7 @@ test "a clean signal takes one step for each bit" (code: Code, message: ShortMes
 
 test "it backs out of a wrong turn" {
   message: [u8] = "beacon"
-  var soft = layland_lushbaugh.convolve(message).map(bit => if bit { i8(32) } else { i8(-32) })
+  var soft = at_level(layland_lushbaugh.convolve(message))
 
   // Both bits of one symbol are wrong, so the wrong branch looks perfect.
   (soft[20], soft[21]) = (-soft[20], -soft[21])

@@ -10,8 +10,8 @@ import ./frame
 import ./kind { Kind }
 import ./metric { Metric }
 import ./receiver { Receiver, ReceiverReport }
-import ./samples { bits_of }
 import ./scheduler { Report, Scheduler }
+import ./test/support/beacons { bits_of }
 
 data PlainKind { word: List<u8>, telemetry_size: Size, percent: Int, is_urgent: Bool }
 

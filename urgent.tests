@@ -4,9 +4,10 @@ import random
 import ./code { layland_lushbaugh }
 import ./kind { Kind, usual_sync_word }
 import ./receiver { Receiver, ReceiverReport }
-import ./samples { at_level, beacon, bits_of, dump, heard, silence }
-
-const short_word: List<u8> = [0x1a, 0xcf, 0xfc, 0x1d]
+import ./samples { dump, heard }
+import ./test/support/beacons {
+  beacon, other_short_word, short_word, silent_beacon, sync_word_alone,
+}
 
 // Kind 0 has turns of 508 steps, and kind 1 of 2,300.
 fn usual_kinds() -> List<Kind> {
@@ -17,9 +18,6 @@ fn usual_receiver() -> Receiver { Receiver.new(layland_lushbaugh, usual_kinds())
 
 fn short_beacon(telemetry: [u8]) -> List<i8> { beacon(telemetry, word: short_word) }
 fn health_beacon() -> List<i8> { beacon(dump(64)) }
-
-// A sync word, and a frame of which nothing was heard.
-fn silent_short_beacon() -> List<i8> { short_beacon("battery!")[..32] + silence(254) }
 
 // The id and the steps of each report.
 fn progress(reports: [ReceiverReport]) -> List<(Size, Int)> {
@@ -61,17 +59,16 @@ test "an urgent frame doesn't wait for another's turn to end" {
 }
 
 test "urgent frames keep the usual order among themselves" {
-  third_word: List<u8> = [0x93, 0x0b, 0x51, 0xde]
-  kinds = usual_kinds() + [Kind.new(third_word, 16, 80, is_urgent: true)]
+  kinds = usual_kinds() + [Kind.new(other_short_word, 16, 80, is_urgent: true)]
   var receiver = Receiver.new(layland_lushbaugh, kinds)
   receiver.feed(short_beacon("battery!") + health_beacon() + beacon(dump(128)[64..]))
-  receiver.feed(beacon("battery!panel -3", word: third_word))
+  receiver.feed(beacon("battery!panel -3", word: other_short_word))
   expect released(receiver.run(2000)) == [(3, 191), (1, 575), (2, 575), (0, 127)]
 }
 
 test "an interrupted frame has just the rest of its turn afterwards" {
   var receiver = usual_receiver()
-  receiver.feed(silent_short_beacon() + silent_short_beacon())
+  receiver.feed(silent_beacon(8, short_word) + silent_beacon(8, short_word))
   expect receiver.run(300) == []
   receiver.feed(health_beacon())
   expect released(receiver.run(575)) == [(2, 575)]
@@ -101,7 +98,7 @@ test "listing and giving up go by id, and treat urgent frames like any others" {
 
 test "a false match of an urgent kind doesn't starve the other kinds" {
   var receiver = usual_receiver()
-  receiver.feed(health_beacon()[..64] + silence(1150) + short_beacon("battery!"))
+  receiver.feed(silent_beacon(64) + short_beacon("battery!"))
   expect released(receiver.run(2300 + 127)) == [(1, 127)]
   expect progress(receiver.unfinished()) == [(0, 2300)]
 }
@@ -124,7 +121,7 @@ fn turn_of(report: ReceiverReport) -> Int { 8 * sizes[report.kind] + 63 }
 
 // A beacon whose sync word is clean, so that it's never missed.
 fn faint_beacon(telemetry: [u8], word: [u8], db: F64, edit rng: random.Rng) -> List<i8> {
-  at_level(bits_of(word)) + heard(telemetry, db, rng.below(1 << 32)).soft
+  sync_word_alone(word: word) + heard(telemetry, db, rng.below(1 << 32)).soft
 }
 
 fn random_beacon(edit rng: random.Rng) -> List<i8> {

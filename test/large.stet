@@ -3,8 +3,7 @@
 
 import fano
 import random
-
-const code: fano.Code = fano.layland_lushbaugh
+import ./support/beacons { at_level, code, silent_frame }
 
 fn decode_a_megabyte() {
   var rng = random.new(1)
@@ -48,10 +47,10 @@ fn decode_a_crowd() {
 fn decode_a_megabyte_in_a_crowd() {
   var rng = random.new(3)
   telemetry = rng.bytes(1_000_000)
-  dump = fano.encode(code, telemetry).map(bit => if bit { i8(32) } else { i8(-32) })
-  silence = List.filled(fano.frame_size(code, 8), i8(0))
-  budget = 10_000 * 2 * silence.size + dump.size / 2
-  frames = [dump] + List.filled(10_000, silence)
+  long = at_level(fano.encode(code, telemetry))
+  silent = silent_frame(8)
+  budget = 10_000 * 2 * silent.size + long.size / 2
+  frames = [long] + List.filled(10_000, silent)
   reports = fano.decode_all(code, fano.Metric.new(fano.Channel.at_db(2.5)), frames, budget)
   if reports[0].outcome != :released(telemetry) { panic("the short frames starved the long one") }
   Console.print("a megabyte was recovered among 10,000 silent frames")

@@ -4,24 +4,22 @@
 
 import fano
 import random
-
-const code: fano.Code = fano.layland_lushbaugh
+import ./support/beacons { beacon_bits, code, silence }
 
 fn main() {
   var rng = random.new(4)
   (word, telemetry) = (rng.bytes(32), rng.bytes(1_048_576))
-  word_bits = word.flat_map(byte => List.filled_by(8, at => byte & (0x80 >> at) != 0))
-  beacon = fano.Channel.at_db(4.0).transmit(word_bits + fano.encode(code, telemetry), edit rng)
+  soft = fano.Channel.at_db(4.0).transmit(beacon_bits(telemetry, word), edit rng)
 
   var receiver = fano.Receiver.new(code, [fano.Kind.new(word, telemetry.size)])
-  receiver.feed(List.filled(1000, i8(0)))
-  for piece in beacon.chunks(1) { receiver.feed(piece) }
-  receiver.feed(beacon[..beacon.size - 4].map(bit => -bit))
+  receiver.feed(silence(1000))
+  for piece in soft.chunks(1) { receiver.feed(piece) }
+  receiver.feed(soft[..soft.size - 4].map(bit => -bit))
   receiver.end_pass()
 
   reports = receiver.run(100_000_000)
   found = reports.map(report => (report.position, report.is_upside_down, report.is_cut_short))
-  if found != [(1000, false, false), (1000 + beacon.size, true, true)] or not receiver.is_idle() {
+  if found != [(1000, false, false), (1000 + soft.size, true, true)] or not receiver.is_idle() {
     panic("the long beacons weren't found")
   }
 

@@ -1,23 +1,16 @@
-// Runs small budgets while frames of an urgent kind, and of others, pile up.
+// Times small budgets while frames of an urgent kind, and of others, pile up.
 
 import fano
 import random
-
-const code: fano.Code = fano.layland_lushbaugh
-
-fn silent_beacon(word: [u8], telemetry_size: Size) -> List<i8> {
-  bits = word.flat_map(byte => List.filled_by(8, at => byte & (0x80 >> at) != 0))
-  bits.map(bit => if bit { i8(32) } else { i8(-32) })
-    + List.filled(fano.frame_size(code, telemetry_size), i8(0))
-}
+import ./support/beacons { code, other_short_word, short_word, silent_beacon }
 
 // Each round leaves a frame partway through a turn. It takes under a second, and would take minutes
 // if an urgent step had to look at every waiting frame.
 fn interrupt_a_turn_in_every_round() {
-  words: List<List<u8>> = [[0x1a, 0xcf, 0xfc, 0x1d], [0x93, 0x0b, 0x51, 0xde], fano.usual_sync_word]
+  words: List<List<u8>> = [short_word, other_short_word, fano.usual_sync_word]
   sizes: List<Size> = [8, 9, 8]
   kinds = List.filled_by(3, at => fano.Kind.new(words[at], sizes[at], 80, is_urgent: at == 2))
-  beacons = List.filled_by(3, at => silent_beacon(words[at], sizes[at]))
+  beacons = List.filled_by(3, at => silent_beacon(sizes[at], words[at]))
 
   var receiver = fano.Receiver.new(code, kinds)
   start = Clock.monotonic()
@@ -60,9 +53,9 @@ fn compare_with_no_urgency(seed: Int) {
   var mixed = fano.Receiver.new(code, mixed_kinds, 4, steps_per_bit)
   for _ in 0..10_000 {
     (kind, budget) = (rng.below(count), Int(steps_per_bit) * rng.between(200, 600))
-    beacon = silent_beacon(words[kind], sizes[kind])
-    plain.feed(beacon)
-    mixed.feed(beacon)
+    soft = silent_beacon(sizes[kind], words[kind])
+    plain.feed(soft)
+    mixed.feed(soft)
     if time_to_run(edit mixed, budget) > time_to_run(edit plain, budget) * 20 { slow_calls += 1 }
     if slow_calls > 300 { panic("urgency made many calls 20 times as slow") }
   }

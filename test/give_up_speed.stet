@@ -1,9 +1,9 @@
-// Gives up on nothing, again and again, while a crowd of frames waits.
+// Times giving up on nothing, again and again, while a crowd of frames waits.
 
 import fano
 import random
+import ./support/beacons { beacon, code, silent_beacon, silent_frame }
 
-const code: fano.Code = fano.layland_lushbaugh
 const crowd_size = 30_000
 
 // `give_up` returns the ids that it dropped. The calls that drop nothing take a few milliseconds in
@@ -26,14 +26,6 @@ fn give_up_in_turn(give_up: fn(Size) -> List<Size>) {
   Console.print("200,000 calls dropped nothing in {idle_time}")
 }
 
-fn soft_bits(bits: [Bool]) -> List<i8> {
-  bits.map(bit => if bit { i8(32) } else { i8(-32) })
-}
-
-fn sync_bits(word: [u8]) -> List<i8> {
-  soft_bits(word.flat_map(byte => List.filled_by(8, at => byte & (0x80 >> at) != 0)))
-}
-
 // Short frames of any urgency interrupt each other, and then finish or are dropped, while a crowd
 // waits for its first step. So the frame with the most steps keeps leaving, and a queue that had to
 // search for the next would be slow. It counts slow calls, since a busy machine can delay a few.
@@ -46,17 +38,15 @@ fn give_up_as_frames_come_and_go(seed: Int) {
   })
 
   var receiver = fano.Receiver.new(code, kinds)
-  silent_beacon = sync_bits(words[3]) + List.filled(fano.frame_size(code, 8), i8(0))
-  for _ in 0..crowd_size { receiver.feed(silent_beacon) }
+  for _ in 0..crowd_size { receiver.feed(silent_beacon(8, words[3])) }
 
   var needed = 0  // The steps that would finish all the short frames.
   for _ in 0..1000 {
     for _ in 0..rng.between(1, 4) {
       (kind, budget) = (rng.below(3), rng.between(1, 60))
-      bits = fano.encode(code, rng.bytes(sizes[kind]))
-      receiver.feed(sync_bits(words[kind]) + soft_bits(bits))
+      receiver.feed(beacon(rng.bytes(sizes[kind]), word: words[kind]))
       _ = receiver.run(budget)
-      needed += bits.size / 2 - budget
+      needed += fano.frame_size(code, sizes[kind]) / 2 - budget
     }
 
     if rng.below(10) == 0 {
@@ -79,17 +69,14 @@ fn give_up_as_frames_come_and_go(seed: Int) {
 fn main() {
   for seed in 0..4 { give_up_as_frames_come_and_go(seed) }
 
-  silence = List.filled(fano.frame_size(code, 8), i8(0))
-  beacon = sync_bits(fano.usual_sync_word) + silence
-
   var receiver = fano.Receiver.new(code, [fano.Kind.new(fano.usual_sync_word, 8)])
-  for _ in 0..crowd_size { receiver.feed(beacon) }
+  for _ in 0..crowd_size { receiver.feed(silent_beacon(8)) }
   _ = receiver.run(1_000_000)
   give_up_in_turn(min_steps => receiver.give_up(min_steps).map(report => report.id))
 
   metric = fano.Metric.new(fano.Channel.at_db(2.5))
   var scheduler = fano.Scheduler.new()
-  for _ in 0..crowd_size { _ = scheduler.add(code, metric, silence) }
+  for _ in 0..crowd_size { _ = scheduler.add(code, metric, silent_frame(8)) }
   _ = scheduler.run(1_000_000)
   give_up_in_turn(min_steps => scheduler.give_up(min_steps).map(report => report.id))
 }

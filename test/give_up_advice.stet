@@ -2,14 +2,7 @@
 
 import fano
 import random
-
-const code: fano.Code = fano.layland_lushbaugh
-const short_word: List<u8> = [0x1a, 0xcf, 0xfc, 0x1d]
-
-fn beacon(word: [u8], telemetry: [u8]) -> List<i8> {
-  bits = word.flat_map(byte => List.filled_by(8, at => byte & (0x80 >> at) != 0))
-  (bits + fano.encode(code, telemetry)).map(bit => if bit { i8(32) } else { i8(-32) })
-}
+import ./support/beacons { beacon, code, short_word }
 
 fn noise(size: Size, edit rng: random.Rng) -> List<i8> {
   List.filled_by(size, _ => i8((32.0 * rng.normal()).round().to_int_clamped(-127, 127)))
@@ -18,7 +11,7 @@ fn noise(size: Size, edit rng: random.Rng) -> List<i8> {
 // What becomes of a clean beacon of 16,384 bytes, if a station gives up at this many steps.
 fn long_beacon_outcomes(telemetry: [u8], min_steps: Size) -> List<fano.Outcome> {
   var receiver = fano.Receiver.new(code, [fano.Kind.new(fano.usual_sync_word, telemetry.size, 90)])
-  receiver.feed(beacon(fano.usual_sync_word, telemetry))
+  receiver.feed(beacon(telemetry))
   var reports = List<fano.ReceiverReport>()
   while not receiver.is_idle() { reports += receiver.run(1) + receiver.give_up(min_steps) }
   reports.map(report => report.outcome)
@@ -53,7 +46,7 @@ fn dropping_half_keeps_the_pile_down() {
   var rng = random.new(3), reported = 0, released = 0
   var receiver = fano.Receiver.new(code, [fano.Kind.new(short_word, 200)])
   for _ in 0..100 {
-    stream = beacon(short_word, rng.bytes(200)) + noise(50_000, edit rng)
+    stream = beacon(rng.bytes(200), word: short_word) + noise(50_000, edit rng)
     for piece in stream.chunks(100) {
       receiver.feed(piece)
       finished = receiver.run(1000)
