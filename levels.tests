@@ -9,8 +9,8 @@ import ./samples { dump }
 import ./search { Effort }
 import ./test/support/beacons { beacon, beacon_bits }
 
-// The report of the one beacon in this stream, which has to be released.
-fn released(soft: [i8], telemetry: [u8]) -> ReceiverReport {
+// Returns the report of the one beacon in this stream, which has to be released.
+fn receive_beacon(soft: [i8], telemetry: [u8]) -> ReceiverReport {
   var receiver = Receiver.new(layland_lushbaugh, [Kind.new(usual_sync_word, telemetry.size)])
   receiver.feed(soft)
   [report] = (receiver.run(10_000) + receiver.give_up()) else panic("there's one frame")
@@ -34,33 +34,34 @@ fn dipping(from: Size, to: Size) -> List<i8> {
 }
 
 test "a beacon that fades or grows is released without a retreat" {
-  report = released(each(fading(64, 8), fading(8, 64)), dump(64))
+  report = receive_beacon(each(fading(64, 8), fading(8, 64)), dump(64))
   expect report.level == 36.0 and report.effort == Effort { steps: 575 }
 }
 
 test "a beacon that fades and has errors is released, either way up" {
   soft = with_errors(each(fading(64, 8), fading(-64, -8)))
-  expect released(soft, dump(64)).effort == Effort { steps: 1147, retreats: 256, lowerings: 60 }
+  expect receive_beacon(soft, dump(64)).effort
+    == Effort { steps: 1147, retreats: 256, lowerings: 60 }
 }
 
 test "a beacon that only fades by half is decoded at its level" {
-  report = released(with_errors(fading(64, 32)), dump(64))
+  report = receive_beacon(with_errors(fading(64, 32)), dump(64))
   expect report.level == 48.0
   expect report.effort == Effort { steps: 831, retreats: 108, lowerings: 40 }
 }
 
 test "one quiet group lowers the amplitude" {
-  expect released(dipping(192, 256), "battery!").effort
+  expect receive_beacon(dipping(192, 256), "battery!").effort
     == Effort { steps: 308, retreats: 82, lowerings: 17 }
 }
 
 test "a lost soft bit isn't in any group, so it shifts the rest" {
-  expect released([i8(0)] + dipping(192, 256)[1..], "battery!").effort
+  expect receive_beacon([i8(0)] + dipping(192, 256)[1..], "battery!").effort
     == Effort { steps: 287, retreats: 72, lowerings: 16 }
 }
 
 test "a last group that isn't full is left out" {
-  expect released(dipping(256, 318), "battery!").effort
+  expect receive_beacon(dipping(256, 318), "battery!").effort
     == Effort { steps: 424, retreats: 142, lowerings: 13 }
 }
 
@@ -79,18 +80,18 @@ test "a beacon with no errors takes a step for each bit, however its level chang
     )
   }
 
-  expect released(soft, telemetry).effort == Effort { steps: (signs.size - 64) / 2 }
+  expect receive_beacon(soft, telemetry).effort == Effort { steps: (signs.size - 64) / 2 }
 }
 
 test "hard bits at full scale are released, with their level as it was heard" {
-  report = released(with_errors(beacon(dump(64), 127), 14), dump(64))
+  report = receive_beacon(with_errors(beacon(dump(64), 127), 14), dump(64))
   expect report.level == 127.0 and not report.is_upside_down
   expect report.effort == Effort { steps: 964, retreats: 158, lowerings: 73 }
 }
 
 test "hard bits at full scale take the same effort upside down" {
   soft = with_errors(beacon(dump(64), 127), 14).map(bit => if bit > 0 { i8(-128) } else { i8(127) })
-  report = released(soft, dump(64))
+  report = receive_beacon(soft, dump(64))
   expect report.level == 154_751.0 / 1214.0 and report.is_upside_down
   expect report.effort == Effort { steps: 964, retreats: 158, lowerings: 73 }
 }

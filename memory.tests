@@ -5,23 +5,13 @@ import sim
 import ./code { layland_lushbaugh }
 import ./kind { Kind, usual_sync_word }
 import ./receiver { Receiver }
-import ./samples { Sample, clean, corrupt, hopeless }
+import ./samples { add_sample, clean, corrupt, hopeless, scheduler_of }
 import ./scheduler { Scheduler }
 import ./test/support/beacons { beacon, silence, silent_beacon, sync_word_alone }
 
 // README.md promises these.
 const bytes_per_soft_bit = 12
 const bytes_per_waiting_frame = 160
-
-fn add_to(edit queue: Scheduler, sample: Sample) {
-  _ = queue.add(layland_lushbaugh, sample.metric, sample.soft)
-}
-
-fn scheduler_of(frames: [Sample]) -> Scheduler {
-  var queue = Scheduler.new(1)
-  for sample in frames { add_to(edit queue, sample) }
-  queue
-}
 
 // A copy allocates all that the original holds, apart from its lists' spare room.
 fn bytes_held<T: Copy + Owned>(value: T) -> Int {
@@ -39,14 +29,14 @@ test "a decoder takes 12 bytes for each soft bit" {
 // The first frame's place is in the Scheduler itself, so it's the second that allocates one.
 test "a waiting frame takes little more than its decoder" {
   sample = hopeless(each(1, 2, 64, 1000))
-  var queue = scheduler_of(List.filled(each(0, 1), sample))
-  allocated = sim.bytes_allocated(() => add_to(edit queue, sample))
+  var queue = scheduler_of(List.filled(each(0, 1), sample), steps_per_bit: 1)
+  allocated = sim.bytes_allocated(() => { _ = add_sample(edit queue, sample) })
   expect 0 <= allocated - bytes_per_soft_bit * sample.soft.size <= bytes_per_waiting_frame
 }
 
 // The small budgets cut nearly every turn short, and the large one covers hundreds of whole turns.
 test "frames allocate nothing while they wait and take turns" {
-  var queue = scheduler_of([hopeless(1, 1), hopeless(2, 2), hopeless(30, 3)])
+  var queue = scheduler_of([hopeless(1, 1), hopeless(2, 2), hopeless(30, 3)], steps_per_bit: 1)
   (calls, budget) = each((2000, 1), (500, 100), (1, 100_000))
   allocated = sim.bytes_allocated(() => {
     for _ in 0..calls { _ = queue.run(budget) }
@@ -56,11 +46,11 @@ test "frames allocate nothing while they wait and take turns" {
 }
 
 test "a stubborn frame doesn't grow, and the frames that pass it leave nothing behind" {
-  var queue = scheduler_of([hopeless(2)])
+  var queue = scheduler_of([hopeless(2)], steps_per_bit: 1)
   held = bytes_held(queue)
   for _ in 0..50 {
-    add_to(edit queue, clean("hi"))
-    add_to(edit queue, corrupt())
+    _ = add_sample(edit queue, clean("hi"))
+    _ = add_sample(edit queue, corrupt())
     expect queue.run(2000).size == 2
     expect queue.unfinished().size == 1 and queue.give_up(1_000_000) == []
     expect bytes_held(queue) == held
@@ -114,9 +104,9 @@ test "a receiver's frames allocate nothing while they wait and take turns" {
 }
 
 test "urgent frames and others allocate nothing while they share their later turns" {
-  var queue = scheduler_of([hopeless(1, 1), hopeless(30, 2)])
+  var queue = scheduler_of([hopeless(1, 1), hopeless(30, 2)], steps_per_bit: 1)
   for sample in [hopeless(2, 3), hopeless(20, 4)] {
-    _ = queue.add_frame(layland_lushbaugh, sample.metric, sample.soft, true)
+    _ = add_sample(edit queue, sample, is_urgent: true)
   }
 
   expect sim.bytes_allocated(() => { _ = queue.run(50_000) }) == 0 and queue.spent == 50_000
@@ -125,9 +115,7 @@ test "urgent frames and others allocate nothing while they share their later tur
 test "giving up doesn't copy the frames that stay, whether or not they're urgent" {
   var queue = Scheduler.new()
   sample = hopeless(1000)
-  for is_urgent in [false, false, true, true] {
-    _ = queue.add_frame(layland_lushbaugh, sample.metric, sample.soft, is_urgent)
-  }
+  for is_urgent in [false, false, true, true] { _ = add_sample(edit queue, sample, is_urgent) }
 
   expect sim.bytes_allocated(() => { _ = queue.give_up(1) }) < bytes_per_soft_bit * sample.soft.size
 }

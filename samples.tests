@@ -1,5 +1,5 @@
-// Frames for the tests to decode. They all use Layland and Lushbaugh's code. For streams with sync
-// words, see test/support/beacons.stet.
+// Frames for the tests to decode, and Schedulers that hold them. They all use Layland and
+// Lushbaugh's code. For streams with sync words, see test/support/beacons.stet.
 
 import random
 import ./channel { Channel }
@@ -7,6 +7,7 @@ import ./code { layland_lushbaugh }
 import ./decoder { Decoder }
 import ./frame
 import ./metric { Metric }
+import ./scheduler { Scheduler, StepsPerBit }
 import ./test/support/beacons { at_level, silent_frame }
 
 pub data Sample { metric: Metric, soft: List<i8> }
@@ -45,6 +46,21 @@ pub fn usual_metric() -> Metric { Metric.new(Channel.at_db(2.5)) }
 
 // Some telemetry of this size.
 pub fn dump(size: Size) -> List<u8> { List.filled_by(size, i => u8.wrap(i)) }
+
+// Queues a frame, and returns its id.
+pub fn add_sample(edit scheduler: Scheduler, sample: Sample, is_urgent: Bool = false) -> Size {
+  if is_urgent {
+    return scheduler.add_frame(layland_lushbaugh, sample.metric, sample.soft, true)
+  }
+
+  scheduler.add(layland_lushbaugh, sample.metric, sample.soft)
+}
+
+pub fn scheduler_of(frames: [Sample], steps_per_bit: StepsPerBit = 4) -> Scheduler {
+  var scheduler = Scheduler.new(steps_per_bit)
+  for sample in frames { _ = add_sample(edit scheduler, sample) }
+  scheduler
+}
 
 fn transmit(bits: [Bool], db: F64, seed: Int) -> Sample {
   var rng = random.new(seed)

@@ -1,18 +1,6 @@
 import ./code { layland_lushbaugh }
-import ./samples { Sample, clean, corrupt, dump, heard, hopeless, noiseless, silent }
-
-fn Scheduler.add_sample(edit self, sample: Sample) -> Size {
-  @add(layland_lushbaugh, sample.metric, sample.soft)
-}
-
-fn Scheduler.add_urgent(edit self, sample: Sample) -> Size {
-  @add_frame(layland_lushbaugh, sample.metric, sample.soft, true)
-}
-
-fn scheduler_of(frames: [Sample], steps_per_bit: StepsPerBit = 4) -> Scheduler {
-  var scheduler = Scheduler.new(steps_per_bit)
-  for sample in frames { _ = scheduler.add_sample(sample) }
-  scheduler
+import ./samples {
+  add_sample, clean, corrupt, dump, heard, hopeless, noiseless, scheduler_of, silent,
 }
 
 fn ids(reports: [Report]) -> List<Size> { reports.map(report => report.id) }
@@ -37,18 +25,18 @@ test "a long frame doesn't hold up a short one" {
 test "a late frame goes ahead of those that have had turns" {
   var scheduler = scheduler_of([hopeless(2, 1), hopeless(2, 2)])
   expect scheduler.run(10_000) == []
-  expect scheduler.add_sample(clean("hi")) == 2
+  expect add_sample(edit scheduler, clean("hi")) == 2
   expect ids(scheduler.run(79)) == [2]
 }
 
 test "a long easy frame finishes while short stubborn ones keep arriving" {
   var scheduler = scheduler_of([noiseless(dump(1000))])
   for _ in 0..5 {
-    _ = scheduler.add_sample(silent(8))
+    _ = add_sample(edit scheduler, silent(8))
     expect scheduler.run(2000) == []
   }
 
-  _ = scheduler.add_sample(silent(8))
+  _ = add_sample(edit scheduler, silent(8))
   expect scheduler.run(2000)
     == [Report { id: 0, outcome: :released(dump(1000)), effort: Effort { steps: 8063 } }]
   expect ids(scheduler.unfinished()) == [1, 2, 3, 4, 5, 6]
@@ -59,7 +47,7 @@ test "a long easy frame finishes while short stubborn ones keep arriving" {
 test "a first turn interrupts a later one" {
   var scheduler = scheduler_of([silent(8)])
   expect scheduler.run(10_000) == []
-  _ = scheduler.add_sample(noiseless(dump(1000)))
+  _ = add_sample(edit scheduler, noiseless(dump(1000)))
   expect scheduler.run(8063)
     == [Report { id: 1, outcome: :released(dump(1000)), effort: Effort { steps: 8063 } }]
   expect steps(scheduler.unfinished()) == [10_000]
@@ -94,12 +82,12 @@ test "a frame that's refused changes nothing" {
   var scheduler = Scheduler.new()
   sample = clean("hi")
   expect scheduler.add(layland_lushbaugh, sample.metric, sample.soft[1..]) fails BadFrameSize { .. }
-  expect scheduler.unfinished() == [] and scheduler.add_sample(sample) == 0
+  expect scheduler.unfinished() == [] and add_sample(edit scheduler, sample) == 0
 }
 
 test "it makes no difference how a budget is split up" (seed: u32, budgets: List<u8>) {
   frames = List.filled_by(4, i => heard("faint"[..i + 1], 1.5, Int(seed) + i))
-  var in_parts = scheduler_of(frames, 1), at_once = scheduler_of(frames, 1)
+  var in_parts = scheduler_of(frames, steps_per_bit: 1), at_once = copy in_parts
   var reports = List<Report>()
   for budget in budgets { reports.append(in_parts.run(budget)) }
   expect reports == at_once.run(budgets.sum(budget => Int(budget)))
@@ -118,7 +106,7 @@ test "giving up drops just the frames that have had enough steps" {
 test "the largest budget and the longest turn can be given again and again" {
   var scheduler = Scheduler.new(u16.max_value())
   for id in 0..200 {
-    _ = scheduler.add_sample(clean("hi"))
+    _ = add_sample(edit scheduler, clean("hi"))
     expect ids(scheduler.run(Size.largest())) == [id]
   }
 
@@ -128,7 +116,7 @@ test "the largest budget and the longest turn can be given again and again" {
 test "an urgent frame interrupts a shorter one, which has the rest of its turn afterwards" {
   var scheduler = scheduler_of([silent(8), silent(8)])
   expect scheduler.run(300) == []
-  _ = scheduler.add_urgent(noiseless(dump(64)))
+  _ = add_sample(edit scheduler, noiseless(dump(64)), is_urgent: true)
   expect ids(scheduler.run(575)) == [2] and steps(scheduler.unfinished()) == [300, 0]
   expect scheduler.run(400) == [] and steps(scheduler.unfinished()) == [508, 192]
 }
@@ -136,7 +124,7 @@ test "an urgent frame interrupts a shorter one, which has the rest of its turn a
 // A frame of 64 bytes has turns of 2,300 steps.
 test "a stubborn urgent frame is paused after one turn, for an easy one that isn't urgent" {
   var scheduler = scheduler_of([clean("hi")])
-  _ = scheduler.add_urgent(silent(64))
+  _ = add_sample(edit scheduler, silent(64), is_urgent: true)
   expect scheduler.run(2300) == [] and steps(scheduler.unfinished()) == [0, 2300]
   expect ids(scheduler.run(79)) == [0]
 }
@@ -144,7 +132,7 @@ test "a stubborn urgent frame is paused after one turn, for an easy one that isn
 test "an urgent frame interrupts a later turn, until it's one of that frame's turns ahead" {
   var scheduler = scheduler_of([silent(8)])
   expect scheduler.run(2400) == []
-  _ = scheduler.add_urgent(silent(64))
+  _ = add_sample(edit scheduler, silent(64), is_urgent: true)
   expect scheduler.run(2400 + 508) == [] and steps(scheduler.unfinished()) == [2400, 2908]
   expect scheduler.run(1) == [] and steps(scheduler.unfinished()) == [2401, 2908]
   expect scheduler.run(10_001) == [] and steps(scheduler.unfinished()) == [7401, 7909]
@@ -154,9 +142,9 @@ test "an urgent frame interrupts a later turn, until it's one of that frame's tu
 test "an urgent frame is held by the lowest ceiling, whichever frame has it" {
   var scheduler = scheduler_of([silent(64)])
   expect scheduler.run(2400) == []
-  _ = scheduler.add_sample(silent(8))
+  _ = add_sample(edit scheduler, silent(8))
   expect scheduler.run(4400) == [] and steps(scheduler.unfinished()) == [2400, 4400]
-  _ = scheduler.add_urgent(silent(8))
+  _ = add_sample(edit scheduler, silent(8), is_urgent: true)
   expect scheduler.run(4700) == [] and steps(scheduler.unfinished()) == [2400, 4400, 4700]
   expect scheduler.run(173) == [] and steps(scheduler.unfinished()) == [2401, 4572, 4700]
 }
@@ -217,7 +205,7 @@ test "it agrees with a plain scheduler" (actions: Actions, is_patient: Bool) {
         is_urgent = may_be_urgent and action is :add_urgent(_, _)
         size = [1, 2, 3, 10, 24][Int(seed) % 5]
         sample = heard(List.filled(size, seed), [9.0, 2.5, 1.0, -8.0][Int(strength)], seed)
-        id = if is_urgent { scheduler.add_urgent(sample) } else { scheduler.add_sample(sample) }
+        id = add_sample(edit scheduler, sample, is_urgent)
         expect id == model.added
         turn = Int(steps_per_bit) * (8 * size + 32 + 31)
         model.entries.push(Entry { id, is_urgent, turn, decoder: sample.decoder() })
@@ -245,7 +233,7 @@ test "no frame goes beyond its first turn while another waits in its own" (arriv
   for (length, is_easy, pause) in arrivals {
     size = 1 + Int(length) % 40
     sample = if is_easy { noiseless(dump(size)) } else { silent(size) }
-    _ = scheduler.add_sample(sample)
+    _ = add_sample(edit scheduler, sample)
     turns.push(sample.soft.size / 2)
     for _ in 0..2 * Int(pause) {
       before = scheduler.unfinished()
