@@ -5,8 +5,8 @@ import sim
 import ./code { layland_lushbaugh }
 import ./kind { Kind, usual_sync_word }
 import ./receiver { Receiver }
-import ./samples { add_sample, clean, corrupt, hopeless, scheduler_of }
-import ./scheduler { Scheduler }
+import ./samples { add_sample, clean, corrupt, hopeless, scheduler_of, silent }
+import ./scheduler { Report }
 import ./test/support/beacons { beacon, silence, silent_beacon, sync_word_alone }
 
 // README.md promises these.
@@ -58,6 +58,19 @@ test "a stubborn frame doesn't grow, and the frames that pass it leave nothing b
 
   expect queue.give_up().size == 1
   expect bytes_held(queue) == 0
+}
+
+// The stubborn frame has its first turn, of 79 steps. After that, each new frame's first turn takes
+// the whole budget, so only that frame has had enough steps to be dropped.
+test "a stubborn frame doesn't grow, and the frames that are given up leave nothing behind" {
+  var queue = scheduler_of([hopeless(2)], steps_per_bit: 1)
+  held = bytes_held(queue)
+  expect queue.run(79) == []
+  for _ in 0..50 {
+    id = add_sample(edit queue, silent(8))
+    expect queue.run(127) == [] and queue.give_up(127).map(report => report.id) == [id]
+    expect bytes_held(queue) == held
+  }
 }
 
 // It has listened for long enough to have all the room that it needs for soft bits.
@@ -112,12 +125,18 @@ test "urgent frames and others allocate nothing while they share their later tur
   expect sim.bytes_allocated(() => { _ = queue.run(50_000) }) == 0 and queue.spent == 50_000
 }
 
+// A call that drops nothing leaves the queue alone, so this one has to drop a frame. The short
+// frame goes first, and takes all ten steps.
 test "giving up doesn't copy the frames that stay, whether or not they're urgent" {
-  var queue = Scheduler.new()
-  sample = hopeless(1000)
-  for is_urgent in [false, false, true, true] { _ = add_sample(edit queue, sample, is_urgent) }
+  (long, is_urgent) = (silent(1000), each(false, true))
+  var queue = scheduler_of([long, long])
+  for sample in [long, long, silent(8)] { _ = add_sample(edit queue, sample, is_urgent) }
+  expect queue.run(10) == []
 
-  expect sim.bytes_allocated(() => { _ = queue.give_up(1) }) < bytes_per_soft_bit * sample.soft.size
+  var dropped = List<Report>()
+  allocated = sim.bytes_allocated(() => { dropped = queue.give_up(10) })
+  expect dropped.map(report => report.id) == [4]
+  expect long.soft.size == 16_126 and allocated < bytes_per_soft_bit * long.soft.size
 }
 
 test "a crowd of frames leaves nothing behind in a receiver, not even spare places" {
@@ -129,8 +148,10 @@ test "a crowd of frames leaves nothing behind in a receiver, not even spare plac
   reports = if each(true, false) { crowded.run(500 * 127) } else { crowded.give_up() }
   expect reports.size == 500 and bytes_held(crowded) == bytes_held(quiet)
 
-  // A copy doesn't show spare places, but a receiver that had any would need less for a new frame.
-  expect sim.bytes_allocated(() => crowded.feed(one)) == sim.bytes_allocated(() => quiet.feed(one))
+  // A copy doesn't show spare places, but a receiver that had any would need less for new frames.
+  // It takes two to show that, since the first frame's place is in the Scheduler itself.
+  two = one + one
+  expect sim.bytes_allocated(() => crowded.feed(two)) == sim.bytes_allocated(() => quiet.feed(two))
 }
 
 test "a stubborn frame doesn't keep a crowd's places in a receiver" {
