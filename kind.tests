@@ -12,6 +12,13 @@ test "a kind has to be within its limits" {
   expect "{BadSetup.percent(101)}" == "a match is 1 to 100 percent, not 101"
 }
 
+test "a kind with several faults is refused for the first" {
+  expect Kind.new(dump(1), 0, 0) fails :sync_word_size(1)
+  expect "{BadSetup.sync_word_size(1)}" == "a sync word has 2 to 32 bytes, not 1"
+  expect Kind.new(dump(2), 0, 0) fails :telemetry_size(0)
+  expect "{BadSetup.telemetry_size(0)}" == "a frame has 1 to 1,048,576 bytes of telemetry, not 0"
+}
+
 test "a kind can be at any of its limits" {
   word = dump(each(2, 32))
   kind = Kind.new(word, each(1, 1_048_576), each(1, 100))

@@ -1,9 +1,14 @@
 import ./code { layland_lushbaugh }
+import ./frame
 import ./kind { usual_sync_word }
 import ./samples { dump }
-import ./test/support/beacons { beacon, damaged, short_word, silence, sync_word_alone }
+import ./test/support/beacons { at_level, beacon, damaged, short_word, silence, sync_word_alone }
 
-fn usual_receiver(percent: Int = 60) -> Receiver {
+fn usual_receiver() -> Receiver {
+  Receiver.new(layland_lushbaugh, [Kind.new(usual_sync_word, 8)])
+}
+
+fn receiver_at(percent: Int) -> Receiver {
   Receiver.new(layland_lushbaugh, [Kind.new(usual_sync_word, 8, percent)])
 }
 
@@ -23,6 +28,11 @@ fn usual_report(id: Size, position: Size, take outcome: Outcome, effort: Effort)
 
 fn released_report(id: Size, position: Size, telemetry: [u8], steps: Int = 127) -> ReceiverReport {
   usual_report(id, position, :released(copy telemetry), Effort { steps })
+}
+
+// These soft bits, with a stretch of them lost.
+fn with_dropout(soft: [i8], start: Size, size: Size) -> List<i8> {
+  soft[..start] + silence(size) + soft[start + size..]
 }
 
 test "two beacons are released, however the stream is fed" {
@@ -49,11 +59,65 @@ test "two beacons are released, however the stream is fed" {
 
 test "a damaged sync word starts a frame, up to the kind's percent" {
   (percent, most) = each((60, 12), (75, 8))
-  var matched = usual_receiver(percent), missed = usual_receiver(percent)
+  var matched = receiver_at(percent), missed = receiver_at(percent)
   matched.feed(damaged(beacon("battery!"), most))
   missed.feed(damaged(beacon("battery!"), most + 1))
   expect matched.run(1000) == [released_report(0, 0, "battery!")]
   expect missed.next_id() == 0
+}
+
+// With two soft bits lost, the match is 60.3 percent, so the default can't be 61.
+test "a damaged sync word with lost soft bits starts a frame, down to the default percent" {
+  soft = damaged(beacon("battery!"), 12)
+  var matched = usual_receiver(), missed = usual_receiver(), stricter = receiver_at(61)
+  matched.feed(with_dropout(soft, 12, 2))
+  stricter.feed(with_dropout(soft, 12, 2))
+  missed.feed(with_dropout(soft, 12, 3))
+  expect matched.run(1000) == [released_report(0, 0, "battery!")]
+  expect missed.next_id() == 0 and stricter.next_id() == 0
+}
+
+test "one crash of static in a sync word can hide a quiet beacon" {
+  var matched = usual_receiver(), missed = usual_receiver()
+  matched.feed([i8(127)] + beacon("battery!", 16)[1..])
+  missed.feed([i8(127)] + beacon("battery!", 15)[1..])
+  expect matched.run(1000)
+    == [ReceiverReport { ..released_report(0, 0, "battery!"), level: 5199.0 / 318.0 }]
+  expect missed.next_id() == 0
+}
+
+test "a short dropout costs a great many steps" {
+  (size, effort) = each(
+    (24, Effort { steps: 28_732, retreats: 13_705, lowerings: 747 }),
+    (32, Effort { steps: 451_600, retreats: 219_604, lowerings: 11_817 }),
+  )
+
+  var receiver = Receiver.new(layland_lushbaugh, [Kind.new(usual_sync_word, 64)])
+  receiver.feed(with_dropout(beacon(dump(64)), 500, size))
+  expect receiver.run(1_000_000) == [usual_report(0, 0, :released(dump(64)), effort)]
+}
+
+test "an idle pattern passes for all ones with a short code, but not with the usual one" {
+  short_code = Code.of(7, 5) else panic("the generators are odd")
+  kinds = [Kind.new(usual_sync_word, 4)]
+  var fooled = Receiver.new(short_code, kinds), usual = Receiver.new(layland_lushbaugh, kinds)
+  idle = sync_word_alone() + at_level(List.filled_by(200, at => at % 2 == 0))
+  fooled.feed(idle)
+  usual.feed(idle)
+
+  effort = Effort { steps: 190, retreats: 59, lowerings: 6 }
+  expect fooled.run(100_000) == [usual_report(0, 0, :released([0xff, 0xff, 0xff, 0xff]), effort)]
+  expect usual.run(100_000) == []
+  expect usual.unfinished().map(report => report.effort.steps) == [100_000]
+}
+
+test "a receiver takes the shortest and the longest codes" {
+  (generator, size, steps) = each((u64(1), 256, 96), (u64.max_value(), 382, 159))
+  extreme = Code.of(generator, 1) else panic("the generators are odd")
+  soft = sync_word_alone() + at_level(frame.encode(extreme, "battery!"))
+  var receiver = Receiver.new(extreme, [Kind.new(usual_sync_word, 8)])
+  receiver.feed(soft)
+  expect soft.size == size and receiver.run(1000) == [released_report(0, 0, "battery!", steps)]
 }
 
 test "a false match doesn't hide a real one" {
@@ -130,7 +194,10 @@ test "a pass that's silent or stuck queues nothing" {
   expect receiver.next_id() == 0
 }
 
-test "a receiver needs a kind" { expect Receiver.new(layland_lushbaugh, []) fails :no_kinds }
+test "a receiver needs a kind" {
+  expect Receiver.new(layland_lushbaugh, []) fails :no_kinds
+  expect "{BadSetup.no_kinds}" == "a receiver needs at least one kind of frame"
+}
 
 test "each soft bit counts against the room, once for every kind" {
   kinds = List.filled(each(1, 4), Kind.new(usual_sync_word, 8))
