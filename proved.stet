@@ -1,5 +1,7 @@
 // This file is only here for its proofs, and the package's users can't import it.
 
+part proofs/several_calls
+
 must not panic
 
 // This covers the whole package, through fano.stet. If it's written there, `stet add` warns users
@@ -90,14 +92,6 @@ pub fn splitting_a_budget_makes_no_difference(
   )
 }
 
-proof fn true_reports_are_unique(a: [Report], b: [Report], starts: [Decoder]) {
-  require progress(a) == progress(b)
-  require every report in a { report.is_true(starts) }
-  require every report in b { report.is_true(starts) }
-
-  claim a == b
-}
-
 // If every waiting frame is urgent, a budget is shared just as if none were. The same frames finish
 // in the same order, and the rest have had the same steps.
 pub proof fn shared_urgency_makes_no_difference(plan: Rota, budget: Int) {
@@ -158,43 +152,6 @@ pub fn cutting_a_stream_makes_no_difference(
       and identical(in_pieces.queue.plan, whole.queue.plan)
       and identical(in_pieces.queue.starts, whole.queue.starts)
   )
-}
-
-proof fn queueings_add_up(a: Receiver, b: Receiver, c: Receiver, first: [Frame], second: [Frame]) {
-  require b.has_queued_since(a, first), c.has_queued_since(b, second)
-  require b.queue.steps_per_bit == c.queue.steps_per_bit
-
-  claim c.has_queued_since(a, first + second)
-
-  (first_starts, second_starts) =
-    (b.queue.starts[a.queue.next_id..], c.queue.starts[b.queue.next_id..])
-  plans_add_up(a.queue.plan, first_starts, first, second_starts, second, c.queue.steps_per_bit)
-}
-
-proof fn plans_add_up(
-  plan: Rota,
-  first_starts: [Decoder],
-  first: [Frame],
-  second_starts: [Decoder],
-  second: [Frame],
-  steps_per_bit: Int,
-) {
-  require first_starts.size == first.size, second_starts.size == second.size
-
-  claim identical(
-    with_frames(plan, first_starts + second_starts, first + second, steps_per_bit),
-    with_frames(
-      with_frames(plan, first_starts, first, steps_per_bit),
-      second_starts,
-      second,
-      steps_per_bit,
-    ),
-  )
-
-  last = second.size - 1
-  if last >= 0 {
-    plans_add_up(plan, first_starts, first, second_starts[..last], second[..last], steps_per_bit)
-  }
 }
 
 // Between them, `feed` and `end_pass` give one frame for each match in a pass, and no others. So

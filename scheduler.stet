@@ -9,7 +9,7 @@
 //
 // A Receiver's frames may be urgent. Those go ahead of the others, as far as lanes.stet allows.
 
-part job_heap, lanes, proofs/scheduler
+part job_heap, lanes, proofs/job_heap, proofs/scheduler
 
 import ./code { Code }
 import ./decoder { BadFrameSize, Decoder, Outcome }

@@ -9,6 +9,8 @@
 //
 // Everything that a step depends on is in the Search, so it can stop after any of them.
 
+part proofs/search
+
 import ./code { Code }
 import ./metric { Gain, Metric, highest_gain, lowest_gain }
 
@@ -161,7 +163,7 @@ inline fn Search.rank_branches(edit self, history: u64) {
   }
 }
 
-// The rest is only for proofs.
+// The claims above use these definitions, which are never compiled.
 
 // What every step keeps true, which is why none of them can overflow or leave the tree.
 internal spec fn Search.is_sound(self) -> Bool {
@@ -181,10 +183,6 @@ internal spec fn Search.is_sound(self) -> Bool {
 }
 
 spec fn score(path: [Node]) -> Int { path.sum(node => Int(node.taken)) }
-
-proof fn score_is_bounded(path: [Node]) {
-  claim lowest_gain * path.size <= score(path) <= highest_gain * path.size
-}
 
 spec fn Search.can_step(self) -> Bool {
   @is_sound() and @depth < @nodes.size and @effort.steps < max_steps
@@ -207,39 +205,4 @@ spec fn Search.stepped(self) -> Search? {
   var next = self
   next.step()
   next
-}
-
-internal proof fn after_in_parts(search: Search, first: Int, second: Int) {
-  require first >= 0, second >= 0
-
-  claim if search.after(first) is some(paused) {
-    identical(search.after(first + second), paused.after(second))
-  }
-
-  if second > 0 { after_in_parts(search, first, second - 1) }
-}
-
-// A search that took all of its steps hadn't finished before the last.
-internal proof fn was_unfinished(search: Search, steps: Int) {
-  claim if search.after(steps) is some(later) {
-    later.effort.steps <= search.effort.steps + max(steps, 0)
-  }
-
-  claim if steps > 0
-      and search.after(steps) is some(later)
-      and later.effort.steps == search.effort.steps + steps {
-    not search.has_finished_after(steps - 1)
-  }
-
-  if steps > 0 { was_unfinished(search, steps - 1) }
-}
-
-internal proof fn stays_finished(search: Search, first: Int, later: Int) {
-  require 0 <= first <= later
-
-  claim if search.after(first) is some(ended) and ended.is_finished() {
-    identical(search.after(later), some(ended))
-  }
-
-  if later > first { stays_finished(search, first, later - 1) }
 }
