@@ -127,16 +127,16 @@ internal spec fn Rota.given(self, id: Int, more: Int) -> Rota {
 // Whether no frame has taken a step beyond its first turn since `earlier`, if any is still waiting
 // in its first turn.
 internal spec fn Rota.puts_first_turns_first_since(self, earlier: Rota) -> Bool {
-  @every_rival_since(earlier, (waiting, steps, turn_size, _) => {
-    not waiting.is_in_first_turn() or steps <= turn_size
+  @every_rival_since(earlier, (waiting, rival) => {
+    not waiting.is_in_first_turn() or rival.is_within_first_turn()
   })
 }
 
 // Whether only urgent frames have taken steps since `earlier`, if one is still waiting in its first
 // turn.
 internal spec fn Rota.puts_urgent_frames_first_since(self, earlier: Rota) -> Bool {
-  @every_rival_since(earlier, (waiting, _, _, is_urgent) => {
-    is_urgent or not (waiting.is_urgent and waiting.is_in_first_turn())
+  @every_rival_since(earlier, (waiting, rival) => {
+    rival.is_urgent or not (waiting.is_urgent and waiting.is_in_first_turn())
   })
 }
 
@@ -144,39 +144,38 @@ internal spec fn Rota.puts_urgent_frames_first_since(self, earlier: Rota) -> Boo
 // one of the waiting frame's turns. Only a first turn may go further, past a frame that has had its
 // own, or past one that isn't urgent if the first turn is.
 internal spec fn Rota.is_fair_since(self, earlier: Rota) -> Bool {
-  @every_rival_since(earlier, (waiting, steps, turn_size, is_urgent) => {
-    steps <= waiting.steps + waiting.turn_size
-      or (steps <= turn_size and not waiting.is_in_first_turn())
-      or (steps <= turn_size and is_urgent and not waiting.is_urgent)
+  @every_rival_since(earlier, (waiting, rival) => {
+    rival.steps <= waiting.steps + waiting.turn_size
+      or (rival.is_within_first_turn() and not waiting.is_in_first_turn())
+      or (rival.is_within_first_turn() and rival.is_urgent and not waiting.is_urgent)
   })
 }
 
-// Whether this holds between each waiting frame and each rival, which is a frame that has taken a
-// step since `earlier`, even if it went on to finish. It's given the rival's steps, its size of
-// turn and whether it's urgent.
-spec fn Rota.every_rival_since(
-  self,
-  earlier: Rota,
-  holds: fn(Slot, Int, Int, Bool) -> Bool,
-) -> Bool {
+// A frame that has taken a step since some earlier time, even if it went on to finish. `steps` is
+// all that it has had.
+spec data Rival { steps: Int, turn_size: Int, is_urgent: Bool }
+
+spec fn Rival.is_within_first_turn(self) -> Bool { @steps <= @turn_size }
+
+// Whether this holds between each waiting frame and each of its rivals since `earlier`.
+spec fn Rota.every_rival_since(self, earlier: Rota, holds: fn(Slot, Rival) -> Bool) -> Bool {
   every id in 0..@slots.size {
-    if @slots[id] is some(slot) {
+    if @slots[id] is some(waiting) {
       (every at in earlier.finished.size..@finished.size {
-        holds(
-          slot,
-          @finished[at].steps,
-          earlier.turn_size_of(@finished[at].id),
-          earlier.is_urgent(@finished[at].id),
-        )
+        holds(waiting, earlier.rival(@finished[at].id, @finished[at].steps))
       })
         and every other in 0..@slots.size {
           if @steps_of(other) is some(steps) {
-            steps == earlier.steps_of(other)
-              or holds(slot, steps, earlier.turn_size_of(other), earlier.is_urgent(other))
+            steps == earlier.steps_of(other) or holds(waiting, earlier.rival(other, steps))
           }
         }
     }
   }
+}
+
+// One of the frames that are waiting now, once it has had this many steps.
+spec fn Rota.rival(self, id: Int, steps: Int) -> Rival {
+  Rival { steps, turn_size: @turn_size_of(id), is_urgent: @is_urgent(id) }
 }
 
 // The size of a frame's turn, or 0 if it isn't waiting.
