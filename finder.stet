@@ -24,7 +24,7 @@ internal type Level = F64 where 0.5 <= it <= 256.0
 
 // Where a frame was in the stream, and how it was heard.
 internal data Origin {
-  kind: Size,
+  kind_number: Size,
   position: Size,
   level: Level,
   is_upside_down: Bool,
@@ -64,7 +64,7 @@ internal type Finder {
   claim 0 <= @count <= (2 * @position - @recent.size) * @kinds.size
   claim @pass.code == @code and identical(@pass.kinds, @kinds)
   claim @pass.offset >= 0 and @pass.offset + @pass.soft.size == @position
-  claim every number in 0..@kinds.size { @pass.beacon_size(number) <= @longest }
+  claim every kind_number in 0..@kinds.size { @pass.beacon_size(kind_number) <= @longest }
   claim min(@pass.soft.size, @longest) <= @recent.size <= min(@pass.soft.size, 2 * @longest)
   claim @recent == @pass.soft[@pass.soft.size - @recent.size..]
 
@@ -106,15 +106,15 @@ internal fn Finder.feed(edit self, soft: [i8]) -> List<Found> {
     @position += 1
     proof pass.the_past_is_settled(@pass, [bit], before, before + at)
     @pass = proof_only(@pass.followed_by([bit]))
-    for number, kind in @kinds {
-      invariant found.size <= at * @kinds.size + number
+    for kind_number, kind in @kinds {
+      invariant found.size <= at * @kinds.size + kind_number
       invariant identical(
         plain(found),
-        @pass.ending_between(before, before + at) + @pass.ending_at(before + at + 1, number),
+        @pass.ending_between(before, before + at) + @pass.ending_at(before + at + 1, kind_number),
       )
 
       start = @recent.size - beacon_size(@code, kind)
-      if start >= 0 and @frame_at(number, start) is some(ended) { found.push(ended) }
+      if start >= 0 and @frame_at(kind_number, start) is some(ended) { found.push(ended) }
     }
   }
 
@@ -131,21 +131,24 @@ internal fn Finder.end_pass(edit self) -> List<Found> {
 
   spec forgotten = @pass.soft.size - @recent.size
   var found = List<Found>()
-  for number, kind in @kinds {
-    invariant found.size <= number * @recent.size
-    invariant are_cut_short_before(found, @pass, number, 0)
+  for kind_number, kind in @kinds {
+    invariant found.size <= kind_number * @recent.size
+    invariant are_cut_short_before(found, @pass, kind_number, 0)
 
     first = max(@recent.size - beacon_size(@code, kind) + 1, 0)
     for start in first..@recent.size - kind.sync_size() + 1 {
-      invariant are_cut_short_before(found, @pass, number, forgotten + start)
+      invariant are_cut_short_before(found, @pass, kind_number, forgotten + start)
 
-      if @frame_at(number, start) is some(cut_short) { found.push(cut_short) }
+      if @frame_at(kind_number, start) is some(cut_short) { found.push(cut_short) }
     }
   }
 
   spec unsorted = found
   found.sort_by(each => {
-    (each.origin.position + beacon_size(@code, @kinds[each.origin.kind]), each.origin.kind)
+    (
+      each.origin.position + beacon_size(@code, @kinds[each.origin.kind_number]),
+      each.origin.kind_number,
+    )
   })
 
   proof sorting_gives_the_cut_short(unsorted, found, @pass)
@@ -157,10 +160,10 @@ internal fn Finder.end_pass(edit self) -> List<Found> {
 
 // Returns the frame of this kind whose sync word starts here in `recent`, if the word matches. Any
 // of its soft bits that haven't been heard are 0.
-fn Finder.frame_at(self, number: Size, start: Size) -> Found? {
-  require number < @kinds.size, start + @kinds[number].sync_size() <= @recent.size
+fn Finder.frame_at(self, kind_number: Size, start: Size) -> Found? {
+  require kind_number < @kinds.size, start + @kinds[kind_number].sync_size() <= @recent.size
 
-  spec expected = @pass.frame_at(number, @pass.soft.size - @recent.size + start)
+  spec expected = @pass.frame_at(kind_number, @pass.soft.size - @recent.size + start)
 
   claim if result is some(found) {
     identical(some(found.plain()), expected)
@@ -168,15 +171,15 @@ fn Finder.frame_at(self, number: Size, start: Size) -> Found? {
     expected is none
   }
 
-  claim if result is some(found) { found.origin.kind == number }
+  claim if result is some(found) { found.origin.kind_number == kind_number }
 
-  kind = @kinds[number]
+  kind = @kinds[kind_number]
   polarity = try kind.polarity_of(@recent[start..start + kind.sync_size()])
   is_upside_down = polarity is :upside_down
   heard = @recent[start..].first_items(beacon_size(@code, kind))
   missing = beacon_size(@code, kind) - heard.size
   origin = Origin {
-    kind: number,
+    kind_number,
     position: @position - @recent.size + start,
     level: level_of(heard),
     is_upside_down,
@@ -229,7 +232,7 @@ fn for_decoding(bit: i8, is_upside_down: Bool) -> i8 {
 
 internal spec fn Found.plain(self) -> Frame {
   Frame {
-    kind: @origin.kind,
+    kind_number: @origin.kind_number,
     position: @origin.position,
     level: @origin.level,
     is_upside_down: @origin.is_upside_down,
@@ -246,7 +249,7 @@ internal spec fn plain(found: [Found]) -> [Frame] { found.map(each => each.plain
 // Whether this is where the frame with this id came from.
 internal spec fn Origin.is_true(self, id: Int, frames: [Frame]) -> Bool {
   0 <= id < frames.size
-    and @kind == frames[id].kind
+    and @kind_number == frames[id].kind_number
     and @position == frames[id].position
     and identical(F64(@level), frames[id].level)
     and @is_upside_down == frames[id].is_upside_down

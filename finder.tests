@@ -9,14 +9,21 @@ fn finder_of(sizes: [Int]) -> Finder {
 }
 
 fn places(found: [Found]) -> List<(Size, Size)> {
-  found.map(each => (each.origin.kind, each.origin.position))
+  found.map(each => (each.origin.kind_number, each.origin.position))
 }
 
 test "a frame is cut out when its last soft bit arrives" {
   var finder = finder_of([8])
   stream = silence(5) + beacon("battery!")
   expect finder.feed(stream[..322]) == []
-  origin = Origin { kind: 0, position: 5, level: 32.0, is_upside_down: false, is_cut_short: false }
+  origin = Origin {
+    kind_number: 0,
+    position: 5,
+    level: 32.0,
+    is_upside_down: false,
+    is_cut_short: false,
+  }
+
   expect finder.feed(stream[322..]) == [
     Found {
       origin,
@@ -70,7 +77,7 @@ test "a frame that's cut short is filled with zeros, which don't count toward it
   (size, level) = (each(64, 65, 317), each(i8(9), i8(-9)))
   expect finder.feed(beacon("battery!", level)[..size]) == []
   origin = Origin {
-    kind: 0,
+    kind_number: 0,
     position: 0,
     level: 9.0,
     is_upside_down: level < 0,

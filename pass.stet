@@ -13,7 +13,7 @@ internal spec data Pass { code: Code, kinds: List<Kind>, offset: Int, soft: List
 
 // A frame as it should be queued. `soft` is what's decoded, with the metric for `amplitude`.
 internal spec data Frame {
-  kind: Int,
+  kind_number: Int,
   position: Int,
   level: F64,
   is_upside_down: Bool,
@@ -39,10 +39,10 @@ internal spec fn Pass.ending_between(self, from: Int, to: Int) -> [Frame] {
 // The frames that end here, among the first `count` kinds.
 internal spec fn Pass.ending_at(self, end: Int, count: Int) -> [Frame] {
   if not (0 < count <= @kinds.size) { return [] }
-  kind = count - 1
-  match @frame_at(kind, end - @beacon_size(kind)) {
-    some(ended) => @ending_at(end, kind) + [ended]
-    none => @ending_at(end, kind)
+  kind_number = count - 1
+  match @frame_at(kind_number, end - @beacon_size(kind_number)) {
+    some(ended) => @ending_at(end, kind_number) + [ended]
+    none => @ending_at(end, kind_number)
   }
 }
 
@@ -51,31 +51,32 @@ internal spec fn Pass.cut_short(self) -> [Frame] { @ending_between(@soft.size, @
 
 // No frame whose sync word has been heard ends after this.
 internal spec fn Pass.horizon(self) -> Int {
-  @soft.size + range_list(0, @kinds.size).sum(kind => @beacon_size(kind))
+  @soft.size + range_list(0, @kinds.size).sum(kind_number => @beacon_size(kind_number))
 }
 
 // How many soft bits there are in this kind's sync word and frame.
-internal spec fn Pass.beacon_size(self, kind: Int) -> Int {
-  if not (0 <= kind < @kinds.size) { return 0 }
-  @kinds[kind].signs.size + frame.frame_size(@code, @kinds[kind].telemetry_size)
+internal spec fn Pass.beacon_size(self, kind_number: Int) -> Int {
+  if not (0 <= kind_number < @kinds.size) { return 0 }
+  @kinds[kind_number].signs.size + frame.frame_size(@code, @kinds[kind_number].telemetry_size)
 }
 
 // The frame of this kind whose sync word starts here, if that's all within the pass and matches.
-internal spec fn Pass.frame_at(self, kind: Int, start: Int) -> Frame? {
-  if not (0 <= kind < @kinds.size and 0 <= start <= @soft.size - @kinds[kind].signs.size) {
+internal spec fn Pass.frame_at(self, kind_number: Int, start: Int) -> Frame? {
+  if not (0 <= kind_number < @kinds.size
+      and 0 <= start <= @soft.size - @kinds[kind_number].signs.size) {
     return none
   }
 
-  size = @beacon_size(kind)
+  size = @beacon_size(kind_number)
   heard = @soft[start..min(start + size, @soft.size)]
-  frame_of(@code, @kinds[kind], kind, @offset + start, heard, size - heard.size)
+  frame_of(@code, @kinds[kind_number], kind_number, @offset + start, heard, size - heard.size)
 }
 
 // The frame that a beacon gives, if this much of it was heard and its last soft bits are missing.
 internal spec fn frame_of(
   code: Code,
   kind: Kind,
-  number: Int,
+  kind_number: Int,
   position: Int,
   heard: [i8],
   missing: Int,
@@ -91,7 +92,7 @@ internal spec fn frame_of(
   })
 
   Frame {
-    kind: number,
+    kind_number,
     position,
     level: mean_level(heard),
     is_upside_down,

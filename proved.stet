@@ -156,20 +156,23 @@ pub fn cutting_a_stream_makes_no_difference(
 
 // Between them, `feed` and `end_pass` give one frame for each match in a pass, and no others. So
 // no match hides another, however they overlap.
-pub proof fn each_match_gives_one_frame(heard: Pass, kind: Int, start: Int) {
+pub proof fn each_match_gives_one_frame(heard: Pass, kind_number: Int, start: Int) {
   spec queued = heard.ending_between(0, heard.soft.size) + heard.cut_short()
-  spec is_match = 0 <= kind < heard.kinds.size
-    and 0 <= start <= heard.soft.size - heard.kinds[kind].signs.size
-    and heard.kinds[kind].is_matched_by(heard.soft[start..start + heard.kinds[kind].signs.size])
+  spec is_match = 0 <= kind_number < heard.kinds.size
+    and 0 <= start <= heard.soft.size - heard.kinds[kind_number].signs.size
+    and heard.kinds[kind_number].is_matched_by(
+      heard.soft[start..start + heard.kinds[kind_number].signs.size]
+    )
 
-  claim queued.count(each => each.kind == kind and each.position == heard.offset + start)
-    == Int(is_match)
+  claim queued.count(
+    each => each.kind_number == kind_number and each.position == heard.offset + start
+  ) == Int(is_match)
 
   pass.stretches_add_up(heard, 0, heard.soft.size, heard.horizon())
   pass.a_stretch_is_in_order(heard, 0, heard.horizon())
-  pass.a_frame_knows_its_place(heard, kind, start)
-  prove is_match == (heard.frame_at(kind, start) is not none)
-  if heard.frame_at(kind, start) is some(found) {
+  pass.a_frame_knows_its_place(heard, kind_number, start)
+  prove is_match == (heard.frame_at(kind_number, start) is not none)
+  if heard.frame_at(kind_number, start) is some(found) {
     pass.every_frame_ends_by_the_horizon(heard, found)
     pass.a_stretch_has_every_frame(heard, 0, heard.horizon(), found)
   }

@@ -238,8 +238,17 @@ fn metric_at(amplitude: Level, spacing: Spacing) -> Metric {
 
 fn with_origin(take report: Report, origin: Origin) -> ReceiverReport {
   Report { id, outcome, effort } = take report
-  Origin { kind, position, level, is_upside_down, is_cut_short } = origin
-  ReceiverReport { id, outcome, effort, kind, position, level, is_upside_down, is_cut_short }
+  Origin { kind_number, position, level, is_upside_down, is_cut_short } = origin
+  ReceiverReport {
+    id,
+    outcome,
+    effort,
+    kind: kind_number,
+    position,
+    level,
+    is_upside_down,
+    is_cut_short,
+  }
 }
 
 // The claims above use these definitions, which are never compiled.
@@ -311,7 +320,7 @@ internal spec fn is_decoder_for(start: Decoder, queued: Frame, spacing: Spacing)
 
 spec fn ReceiverReport.origin(self) -> Origin? {
   Origin {
-    kind: @kind,
+    kind_number: @kind,
     position: @position,
     level: try Level.of(@level),
     is_upside_down: @is_upside_down,

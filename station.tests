@@ -16,7 +16,7 @@ import ./test/support/beacons { bits_of }
 data PlainKind { word: List<u8>, telemetry_size: Size, percent: Int, is_urgent: Bool }
 
 // `start` and `end` count the soft bits of this pass.
-data Match { kind: Size, start: Size, end: Size, is_upside_down: Bool }
+data Match { kind_number: Size, start: Size, end: Size, is_upside_down: Bool }
 
 data Queued { found: Match, position: Size, level: F64, is_cut_short: Bool, decoder: Decoder }
 
@@ -33,15 +33,15 @@ data Station {
 
 fn Station.hear(edit self, bit: i8) {
   @pass.push(bit)
-  for number, plain in @kinds {
-    word = bits_of(plain.word)
+  for kind_number, kind in @kinds {
+    word = bits_of(kind.word)
     start = @pass.size - word.size
     if start < 0 { continue }
     signed = List.filled_by(word.size, at => Int(@pass[start + at]) * (2 * Int(word[at]) - 1))
     (s, q) = (signed.sum(), signed.sum(each => each.pow(2)))
-    if q != 0 and 10_000 * s.pow(2) >= plain.percent.pow(2) * word.size * q {
-      end = @pass.size + frame.encode(@code, List.filled(plain.telemetry_size, u8(0))).size
-      @matches.push(Match { kind: number, start, end, is_upside_down: s < 0 })
+    if q != 0 and 10_000 * s.pow(2) >= kind.percent.pow(2) * word.size * q {
+      end = @pass.size + frame.encode(@code, List.filled(kind.telemetry_size, u8(0))).size
+      @matches.push(Match { kind_number, start, end, is_upside_down: s < 0 })
     }
   }
 
@@ -60,11 +60,11 @@ fn Station.end_pass(edit self) {
 }
 
 fn Station.queue_those_ending(edit self, end: Size) {
-  for found in @matches.filter(found => found.end == end).sorted_by(found => found.kind) {
+  for found in @matches.filter(found => found.end == end).sorted_by(found => found.kind_number) {
     heard = List.filled_by(end - found.start, at => Int(@pass.get(found.start + at) else 0))
     nonzero = heard.filter(bit => bit != 0)
     level = nonzero.sum(bit => F64(bit).abs()) / F64(nonzero.size)
-    soft = heard[8 * @kinds[found.kind].word.size..].map(bit => {
+    soft = heard[8 * @kinds[found.kind_number].word.size..].map(bit => {
       decoded = match bit {
         127 => 126
         -127 | -128 => -126
@@ -78,7 +78,7 @@ fn Station.queue_those_ending(edit self, end: Size) {
     limits = groups.map(group => 2.0 * group.sum(bit => F64(bit).abs()) / 64.0)
     amplitude = min(level, limits.min() else level)
     metric = Metric.new(Channel.new(amplitude, 0.8 * amplitude), @spacing)
-    _ = @queue.add_frame(@code, metric, soft, @kinds[found.kind].is_urgent)
+    _ = @queue.add_frame(@code, metric, soft, @kinds[found.kind_number].is_urgent)
     @queued.push(Queued {
       found,
       position: @earlier_bits + found.start,
@@ -101,7 +101,7 @@ fn Station.completed(self, reports: [Report]) -> List<ReceiverReport> {
       id: report.id,
       outcome: alone.outcome(),
       effort: alone.effort(),
-      kind: queued.found.kind,
+      kind: queued.found.kind_number,
       position: queued.position,
       level: queued.level,
       is_upside_down: queued.found.is_upside_down,
@@ -122,8 +122,8 @@ fn random_kind(edit rng: random.Rng) -> PlainKind {
 
 // A beacon of any level and strength. It may fade for a while, be upside down, or lack its end.
 fn Station.random_beacon(self, edit rng: random.Rng) -> List<i8> {
-  plain = @kinds[rng.below(@kinds.size)]
-  bits = bits_of(plain.word) + frame.encode(@code, rng.bytes(plain.telemetry_size))
+  kind = @kinds[rng.below(@kinds.size)]
+  bits = bits_of(kind.word) + frame.encode(@code, rng.bytes(kind.telemetry_size))
   amplitude = [1.0, 5.0, 32.0, 200.0][rng.below(4)]
   var soft = Channel.new(amplitude, amplitude * (0.001 + rng.float())).transmit(bits, edit rng)
   if rng.below(2) == 0 {
@@ -161,7 +161,7 @@ test "a receiver agrees with a plain station" (seed: u32, actions: Actions) {
   var station = Station { code, kinds, spacing, queue: Scheduler.new(steps_per_bit) }
   var receiver = Receiver.new(
     code,
-    kinds.map(plain => Kind.new(plain.word, plain.telemetry_size, plain.percent, plain.is_urgent)),
+    kinds.map(kind => Kind.new(kind.word, kind.telemetry_size, kind.percent, kind.is_urgent)),
     spacing,
     steps_per_bit,
   )

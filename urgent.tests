@@ -106,8 +106,8 @@ test "a false match of an urgent kind doesn't starve the other kinds" {
 // Kinds with these sizes of telemetry, each with its own sync word.
 const sizes: List<Size> = [1, 3, 8, 20]
 
-fn word_of(kind: Size) -> List<u8> {
-  var rng = random.new(kind)
+fn word_of(kind_number: Size) -> List<u8> {
+  var rng = random.new(kind_number)
   rng.bytes(8)
 }
 
@@ -125,8 +125,8 @@ fn faint_beacon(telemetry: [u8], word: [u8], db: F64, edit rng: random.Rng) -> L
 }
 
 fn random_beacon(edit rng: random.Rng) -> List<i8> {
-  (kind, db) = (rng.below(sizes.size), [9.0, 2.5, 1.0, -8.0][rng.below(4)])
-  faint_beacon(rng.bytes(sizes[kind]), word_of(kind), db, edit rng)
+  (kind_number, db) = (rng.below(sizes.size), [9.0, 2.5, 1.0, -8.0][rng.below(4)])
+  faint_beacon(rng.bytes(sizes[kind_number]), word_of(kind_number), db, edit rng)
 }
 
 // This watches who gets each step. It knows rule 5 in NOTES.md, but not the order within a lane.

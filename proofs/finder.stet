@@ -2,40 +2,50 @@
 
 part of finder
 
-// Whether these are just the frames that are cut short, among the kinds before `number` and that
-// kind's frames before `start`. Each is there once.
-spec fn are_cut_short_before(found: [Found], heard: Pass, number: Int, start: Int) -> Bool {
+// Whether these are just the frames that are cut short, among the kinds before
+// `next_kind_number` and that kind's frames before `next_start`. Each is there once.
+spec fn are_cut_short_before(
+  found: [Found],
+  heard: Pass,
+  next_kind_number: Int,
+  next_start: Int,
+) -> Bool {
   (every each in found {
     heard.holds(each.plain())
-      and 0 <= each.origin.kind < heard.kinds.size
+      and 0 <= each.origin.kind_number < heard.kinds.size
       and heard.end_of(each.plain()) > heard.soft.size
-      and is_before(each.origin.kind, each.origin.position - heard.offset, number, start)
+      and is_before(
+        each.origin.kind_number,
+        each.origin.position - heard.offset,
+        next_kind_number,
+        next_start,
+      )
   })
     and (every j in 0..found.size {
       every i in 0..j {
         is_before(
-          found[i].origin.kind,
+          found[i].origin.kind_number,
           found[i].origin.position,
-          found[j].origin.kind,
+          found[j].origin.kind_number,
           found[j].origin.position,
         )
       }
     })
-    and every kind in 0..heard.kinds.size {
+    and every kind_number in 0..heard.kinds.size {
       every at in 0..heard.soft.size {
-        if is_before(kind, at, number, start)
-            and at + heard.beacon_size(kind) > heard.soft.size
-            and heard.frame_at(kind, at) is not none {
+        if is_before(kind_number, at, next_kind_number, next_start)
+            and at + heard.beacon_size(kind_number) > heard.soft.size
+            and heard.frame_at(kind_number, at) is not none {
           any each in found {
-            each.origin.kind == kind and each.origin.position == heard.offset + at
+            each.origin.kind_number == kind_number and each.origin.position == heard.offset + at
           }
         }
       }
     }
 }
 
-spec fn is_before(kind: Int, start: Int, other_kind: Int, other_start: Int) -> Bool {
-  kind < other_kind or (kind == other_kind and start < other_start)
+spec fn is_before(kind_number: Int, start: Int, other_number: Int, other_start: Int) -> Bool {
+  kind_number < other_number or (kind_number == other_number and start < other_start)
 }
 
 proof fn sorting_gives_the_cut_short(unsorted: [Found], found: [Found], heard: Pass) {
@@ -51,7 +61,7 @@ proof fn sorting_gives_the_cut_short(unsorted: [Found], found: [Found], heard: P
   pass.a_stretch_is_in_order(heard, from, to)
   prove every j in 0..found.size {
     every i in 0..j {
-      found[i].origin.kind != found[j].origin.kind
+      found[i].origin.kind_number != found[j].origin.kind_number
         or found[i].origin.position != found[j].origin.position
     }
   }
@@ -67,7 +77,7 @@ proof fn sorting_gives_the_cut_short(unsorted: [Found], found: [Found], heard: P
     any each in found { identical(listed, each.plain()) }
   } by {
     prove any each in unsorted {
-      each.origin.kind == listed.kind and each.origin.position == listed.position
+      each.origin.kind_number == listed.kind_number and each.origin.position == listed.position
     }
   }
 

@@ -3,21 +3,21 @@
 part of pass
 
 internal spec fn Pass.end_of(self, found: Frame) -> Int {
-  found.position - @offset + @beacon_size(found.kind)
+  found.position - @offset + @beacon_size(found.kind_number)
 }
 
 // Whether this frame is one that the pass holds.
 internal spec fn Pass.holds(self, found: Frame) -> Bool {
-  identical(@frame_at(found.kind, found.position - @offset), some(found))
+  identical(@frame_at(found.kind_number, found.position - @offset), some(found))
 }
 
 internal spec fn Pass.goes_before(self, a: Frame, b: Frame) -> Bool {
-  @end_of(a) < @end_of(b) or (@end_of(a) == @end_of(b) and a.kind < b.kind)
+  @end_of(a) < @end_of(b) or (@end_of(a) == @end_of(b) and a.kind_number < b.kind_number)
 }
 
-internal proof fn a_frame_knows_its_place(pass: Pass, kind: Int, start: Int) {
-  claim if pass.frame_at(kind, start) is some(found) {
-    found.kind == kind and found.position == pass.offset + start
+internal proof fn a_frame_knows_its_place(pass: Pass, kind_number: Int, start: Int) {
+  claim if pass.frame_at(kind_number, start) is some(found) {
+    found.kind_number == kind_number and found.position == pass.offset + start
   }
 }
 
@@ -60,15 +60,15 @@ proof fn an_end_lists_its_frames(pass: Pass, end: Int, count: Int) {
   spec listed = pass.ending_at(end, count)
 
   claim every found in listed {
-    pass.holds(found) and pass.end_of(found) == end and found.kind < count
+    pass.holds(found) and pass.end_of(found) == end and found.kind_number < count
   }
 
   claim every j in 0..listed.size {
-    every i in 0..j { listed[i].kind < listed[j].kind }
+    every i in 0..j { listed[i].kind_number < listed[j].kind_number }
   }
 
-  claim every kind in 0..count {
-    if pass.frame_at(kind, end - pass.beacon_size(kind)) is some(found) {
+  claim every kind_number in 0..count {
+    if pass.frame_at(kind_number, end - pass.beacon_size(kind_number)) is some(found) {
       any each in listed { identical(each, found) }
     }
   }
@@ -108,6 +108,6 @@ internal proof fn every_frame_ends_by_the_horizon(pass: Pass, found: Frame) {
 
   claim 0 < pass.end_of(found) <= pass.horizon()
 
-  sizes = range_list(0, pass.kinds.size).map(kind => pass.beacon_size(kind))
-  prove sizes[found.kind] <= sizes.sum()
+  sizes = range_list(0, pass.kinds.size).map(kind_number => pass.beacon_size(kind_number))
+  prove sizes[found.kind_number] <= sizes.sum()
 }

@@ -43,10 +43,10 @@ fn give_up_as_frames_come_and_go(seed: Int) {
   var needed = 0  // The steps that would finish all the short frames.
   for _ in 0..1000 {
     for _ in 0..rng.between(1, 4) {
-      (kind, budget) = (rng.below(3), rng.between(1, 60))
-      receiver.feed(beacon(rng.bytes(sizes[kind]), word: words[kind]))
+      (kind_number, budget) = (rng.below(3), rng.between(1, 60))
+      receiver.feed(beacon(rng.bytes(sizes[kind_number]), word: words[kind_number]))
       _ = receiver.run(budget)
-      needed += fano.frame_size(code, sizes[kind]) / 2 - budget
+      needed += fano.frame_size(code, sizes[kind_number]) / 2 - budget
     }
 
     if rng.below(10) == 0 {

@@ -52,8 +52,8 @@ fn compare_with_no_urgency(seed: Int) {
   var plain = fano.Receiver.new(code, plain_kinds, 4, steps_per_bit)
   var mixed = fano.Receiver.new(code, mixed_kinds, 4, steps_per_bit)
   for _ in 0..10_000 {
-    (kind, budget) = (rng.below(count), Int(steps_per_bit) * rng.between(200, 600))
-    soft = silent_beacon(sizes[kind], words[kind])
+    (kind_number, budget) = (rng.below(count), Int(steps_per_bit) * rng.between(200, 600))
+    soft = silent_beacon(sizes[kind_number], words[kind_number])
     plain.feed(soft)
     mixed.feed(soft)
     if time_to_run(edit mixed, budget) > time_to_run(edit plain, budget) * 20 { slow_calls += 1 }
