@@ -88,7 +88,7 @@ internal fn Finder.feed(edit self, soft: [i8]) -> List<Found> {
 
   claim @count == old @count + result.size
   claim identical(@pass, (old @pass).followed_by(soft))
-  claim identical(plain(result), @pass.ending_between(old @pass.soft.size, @pass.soft.size))
+  claim identical(as_frames(result), @pass.ending_between(old @pass.soft.size, @pass.soft.size))
 
   spec before = @pass.soft.size
   var found = List<Found>()
@@ -98,7 +98,7 @@ internal fn Finder.feed(edit self, soft: [i8]) -> List<Found> {
     invariant identical(@pass, (old @pass).followed_by(soft[..at]))
     invariant min(@pass.soft.size, @longest) <= @recent.size <= min(@pass.soft.size, 2 * @longest)
     invariant @recent == @pass.soft[@pass.soft.size - @recent.size..]
-    invariant identical(plain(found), @pass.ending_between(before, before + at))
+    invariant identical(as_frames(found), @pass.ending_between(before, before + at))
 
     // Forgetting a beacon's worth at a time moves each soft bit just once.
     if @recent.size >= 2 * @longest { @recent.remove_range(0, @longest) }
@@ -109,7 +109,7 @@ internal fn Finder.feed(edit self, soft: [i8]) -> List<Found> {
     for kind_number, kind in @kinds {
       invariant found.size <= at * @kinds.size + kind_number
       invariant identical(
-        plain(found),
+        as_frames(found),
         @pass.ending_between(before, before + at) + @pass.ending_at(before + at + 1, kind_number),
       )
 
@@ -127,7 +127,7 @@ internal fn Finder.feed(edit self, soft: [i8]) -> List<Found> {
 internal fn Finder.end_pass(edit self) -> List<Found> {
   claim @count == old @count + result.size
   claim identical(@pass, (old @pass).next())
-  claim identical(plain(result), (old @pass).cut_short())
+  claim identical(as_frames(result), (old @pass).cut_short())
 
   spec forgotten = @pass.soft.size - @recent.size
   var found = List<Found>()
@@ -166,7 +166,7 @@ fn Finder.frame_at(self, kind_number: Size, start: Size) -> Found? {
   spec expected = @pass.frame_at(kind_number, @pass.soft.size - @recent.size + start)
 
   claim if result is some(found) {
-    identical(some(found.plain()), expected)
+    identical(some(found.as_frame()), expected)
   } else {
     expected is none
   }
@@ -230,7 +230,8 @@ fn for_decoding(bit: i8, is_upside_down: Bool) -> i8 {
 
 // The claims above use these definitions, which are never compiled.
 
-internal spec fn Found.plain(self) -> Frame {
+// The same frame, as pass.stet describes one.
+internal spec fn Found.as_frame(self) -> Frame {
   Frame {
     kind_number: @origin.kind_number,
     position: @origin.position,
@@ -244,7 +245,7 @@ internal spec fn Found.plain(self) -> Frame {
   }
 }
 
-internal spec fn plain(found: [Found]) -> [Frame] { found.map(each => each.plain()) }
+internal spec fn as_frames(found: [Found]) -> [Frame] { found.map(each => each.as_frame()) }
 
 // Whether this is where the frame with this id came from.
 internal spec fn Origin.is_true(self, id: Int, frames: [Frame]) -> Bool {

@@ -4,7 +4,7 @@
 import ./channel { Channel }
 import ./code { Code }
 import ./decoder { Decoder, Outcome }
-import ./finder { Finder, Found, Level, Origin, plain }
+import ./finder { Finder, Found, Level, Origin, as_frames }
 import ./kind { BadSetup, Kind }
 import ./metric { Metric, Spacing }
 import ./pass { Frame, Pass }
@@ -122,7 +122,7 @@ pub fn Receiver.run(edit self, budget: Size) -> List<ReceiverReport> {
   // While an urgent frame is in its first turn, only urgent frames take steps.
   claim @queue.plan.puts_urgent_frames_first_since(old @queue.plan)
 
-  finished = see_off(edit @origins, @queue.run(budget))
+  finished = move_origins_to_reports(edit @origins, @queue.run(budget))
   @free_spare_places()
   finished
 }
@@ -149,7 +149,7 @@ pub fn Receiver.give_up(edit self, min_steps: Size = 0) -> List<ReceiverReport> 
   claim identical(@queue.plan, (old @queue.plan).after_giving_up(min_steps))
   claim progress(without_origins(result)) == (old @queue.plan).waiting(min_steps)
 
-  dropped = see_off(edit @origins, @queue.give_up(min_steps))
+  dropped = move_origins_to_reports(edit @origins, @queue.give_up(min_steps))
   @free_spare_places()
   dropped
 }
@@ -169,10 +169,10 @@ pub fn Receiver.room(self) -> Int { @finder.room() }
 fn Receiver.add_all(edit self, take frames: List<Found>) {
   proved require @queue.next_id + frames.size <= @finder.count
 
-  claim identical(@finder, old @finder) and @has_queued_since(old self, plain(old frames))
+  claim identical(@finder, old @finder) and @has_queued_since(old self, as_frames(old frames))
 
   for at, found in take frames {
-    invariant @has_queued_since(old self, plain((old frames)[..at]))
+    invariant @has_queued_since(old self, as_frames((old frames)[..at]))
     invariant @frames.size == @queue.next_id
     invariant every id, origin in @origins { origin.is_true(id, @frames) }
     invariant every id in 0..@frames.size {
@@ -185,14 +185,17 @@ fn Receiver.add_all(edit self, take frames: List<Found>) {
     metric = metric_at(found.amplitude, @spacing)
     id = @queue.add_frame(found.code, metric, found.soft, found.is_urgent) catch _ { never }
     @origins[id] = found.origin
-    @frames = proof_only(@frames + [found.plain()])
+    @frames = proof_only(@frames + [found.as_frame()])
   }
 
   @most_waiting = max(@most_waiting, @origins.size)
 }
 
 // Completes the reports of frames that have left the queue, and forgets where they came from.
-fn see_off(edit origins: Map<Size, Origin>, take reports: List<Report>) -> List<ReceiverReport> {
+fn move_origins_to_reports(
+  edit origins: Map<Size, Origin>,
+  take reports: List<Report>,
+) -> List<ReceiverReport> {
   proved require every id: Size { times_reported(reports, id) <= Int(origins.has(id)) }
 
   claim every id: Size {

@@ -59,18 +59,18 @@ spec fn Rota.stepped(self) -> Rota {
 // A step goes to the first of the urgent frames, if that's fair to the frames that aren't urgent.
 // Otherwise it goes to the first of those.
 internal spec fn Rota.is_next(self, id: Int) -> Bool {
-  @is_first_of_its_sort(id)
+  @is_first_of_its_urgency(id)
     and if @is_urgent(id) {
       @may_go_ahead(id)
     } else {
       every other in 0..@slots.size {
-        if @is_urgent(other) and @is_first_of_its_sort(other) { not @may_go_ahead(other) }
+        if @is_urgent(other) and @is_first_of_its_urgency(other) { not @may_go_ahead(other) }
       }
     }
 }
 
 // Whether a frame is waiting, and comes before the rest that are just as urgent as it is.
-internal spec fn Rota.is_first_of_its_sort(self, id: Int) -> Bool {
+internal spec fn Rota.is_first_of_its_urgency(self, id: Int) -> Bool {
   0 <= id < @slots.size and @slots[id] is not none and every other in 0..@slots.size {
     if @is_urgent(other) == @is_urgent(id) { not @goes_before(other, id) }
   }

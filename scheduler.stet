@@ -172,7 +172,7 @@ pub fn Scheduler.run(edit self, budget: Size) -> List<Report> {
   claim @plan.puts_urgent_frames_first_since(old @plan)
 
   proof slots_are_valid(@waiting.items(), @plan, @starts)
-  proof rota.is_fair(@plan, budget)
+  proof rota.every_budget_is_shared_fairly(@plan, budget)
   var finished = List<Report>(), left = budget
   while left > 0 {
     invariant left <= budget and @spent == old @spent + budget - left
@@ -205,7 +205,7 @@ pub fn Scheduler.run(edit self, budget: Size) -> List<Report> {
       lane.reorder()
     }
 
-    proof a_pass_follows_the_rota(lanes, choice, before, turned, @waiting, @plan, @starts)
+    proof an_iteration_follows_the_rota(lanes, choice, before, turned, @waiting, @plan, @starts)
     proof rota.budgets_add_up(old @plan, budget - left - taken, taken)
     @plan = proof_only(@plan.after(taken))
   }

@@ -157,12 +157,12 @@ fn may_step(frame: ReceiverReport, waiting: [ReceiverReport]) -> Bool {
 test "urgency changes only the order of the work" (seed: u32, urgency: [Bool; 4]) {
   var rng = random.new(seed)
   stream = List.filled_by(8, _ => random_beacon(edit rng)).join([])
-  var mixed = hasty_receiver(urgency), plain = hasty_receiver([false; 4])
+  var mixed = hasty_receiver(urgency), ordinary = hasty_receiver([false; 4])
   mixed.feed(stream)
-  plain.feed(stream)
+  ordinary.feed(stream)
 
   // Each has enough to take every frame beyond 2,000 steps.
-  (reports, expected) = (mixed.run(20_000), plain.run(20_000))
+  (reports, expected) = (mixed.run(20_000), ordinary.run(20_000))
   expect quickest(reports) == quickest(expected)
 }
 
@@ -172,14 +172,14 @@ fn quickest(reports: [ReceiverReport]) -> List<ReceiverReport> {
 
 test "a receiver with only urgent kinds answers as one with none" (seed: u32) {
   var rng = random.new(seed)
-  var urgent = hasty_receiver([true; 4]), plain = hasty_receiver([false; 4])
+  var urgent = hasty_receiver([true; 4]), ordinary = hasty_receiver([false; 4])
   for _ in 0..8 {
     (soft, budget, patience) = (random_beacon(edit rng), rng.below(1000), rng.below(3000))
     urgent.feed(soft)
-    plain.feed(soft)
-    expect urgent.run(budget) == plain.run(budget)
-    expect urgent.give_up(patience) == plain.give_up(patience)
-    expect urgent.unfinished() == plain.unfinished()
+    ordinary.feed(soft)
+    expect urgent.run(budget) == ordinary.run(budget)
+    expect urgent.give_up(patience) == ordinary.give_up(patience)
+    expect urgent.unfinished() == ordinary.unfinished()
   }
 }
 

@@ -11,9 +11,9 @@ spec fn are_cut_short_before(
   next_start: Int,
 ) -> Bool {
   (every each in found {
-    heard.holds(each.plain())
+    heard.holds(each.as_frame())
       and 0 <= each.origin.kind_number < heard.kinds.size
-      and heard.end_of(each.plain()) > heard.soft.size
+      and heard.end_of(each.as_frame()) > heard.soft.size
       and is_before(
         each.origin.kind_number,
         each.origin.position - heard.offset,
@@ -52,10 +52,12 @@ proof fn sorting_gives_the_cut_short(unsorted: [Found], found: [Found], heard: P
   require are_cut_short_before(unsorted, heard, heard.kinds.size, 0),
     is_permutation(found, unsorted)
   require every j in 0..found.size {
-    every i in 0..j { not heard.goes_before(found[j].plain(), found[i].plain()) }
+    every i in 0..j {
+      not heard.goes_before(found[j].as_frame(), found[i].as_frame())
+    }
   }
 
-  claim identical(plain(found), heard.cut_short())
+  claim identical(as_frames(found), heard.cut_short())
 
   (from, to) = (heard.soft.size, heard.horizon())
   pass.a_stretch_is_in_order(heard, from, to)
@@ -67,19 +69,19 @@ proof fn sorting_gives_the_cut_short(unsorted: [Found], found: [Found], heard: P
   }
 
   prove every each in found {
-    any listed in heard.cut_short() { identical(listed, each.plain()) }
+    any listed in heard.cut_short() { identical(listed, each.as_frame()) }
   } by {
-    pass.every_frame_ends_by_the_horizon(heard, each.plain())
-    pass.a_stretch_has_every_frame(heard, from, to, each.plain())
+    pass.every_frame_ends_by_the_horizon(heard, each.as_frame())
+    pass.a_stretch_has_every_frame(heard, from, to, each.as_frame())
   }
 
   prove every listed in heard.cut_short() {
-    any each in found { identical(listed, each.plain()) }
+    any each in found { identical(listed, each.as_frame()) }
   } by {
     prove any each in unsorted {
       each.origin.kind_number == listed.kind_number and each.origin.position == listed.position
     }
   }
 
-  same_members_sorted(plain(found), heard.cut_short(), (a, b) => heard.goes_before(a, b))
+  same_members_sorted(as_frames(found), heard.cut_short(), (a, b) => heard.goes_before(a, b))
 }

@@ -92,19 +92,19 @@ internal proof fn steps_ignore_shared_urgency(rota: Rota, budget: Int) {
 proof fn a_step_ignores_shared_urgency(rota: Rota) {
   require rota.is_all_urgent()
 
-  spec plain = rota.without_urgency()
+  spec ordinary = rota.without_urgency()
 
-  claim identical(rota.stepped().without_urgency(), plain.stepped())
+  claim identical(rota.stepped().without_urgency(), ordinary.stepped())
   claim rota.stepped().is_all_urgent()
 
-  prove every id in 0..rota.slots.size { rota.is_next(id) == plain.is_next(id) }
+  prove every id in 0..rota.slots.size { rota.is_next(id) == ordinary.is_next(id) }
   if range_list(0, rota.slots.size).find_where(id => rota.is_next(id)) is some(id) {
-    a_step_goes_to_the_next(plain, id)
-    prove identical(rota.given(id, 1).without_urgency(), plain.given(id, 1))
+    a_step_goes_to_the_next(ordinary, id)
+    prove identical(rota.given(id, 1).without_urgency(), ordinary.given(id, 1))
   }
 }
 
-internal proof fn is_listed(rota: Rota, frame: Progress, min_steps: Int) {
+internal proof fn just_the_waiting_are_listed(rota: Rota, frame: Progress, min_steps: Int) {
   require min_steps >= 0
 
   claim rota.waiting(min_steps).has(frame)
@@ -121,7 +121,7 @@ internal proof fn the_waiting_are_in_order(rota: Rota, min_steps: Int) {
   claim rota.waiting(min_steps).strictly_sorted((a, b) => a.id < b.id)
 }
 
-internal proof fn is_fair(rota: Rota, budget: Int) {
+internal proof fn every_budget_is_shared_fairly(rota: Rota, budget: Int) {
   require rota.is_valid()
 
   spec later = rota.after(budget)
@@ -138,7 +138,7 @@ internal proof fn is_fair(rota: Rota, budget: Int) {
   }
 
   if budget > 0 {
-    is_fair(rota, budget - 1)
+    every_budget_is_shared_fairly(rota, budget - 1)
     before = rota.after(budget - 1)
     if range_list(0, before.slots.size).find_where(id => before.is_next(id)) is some(id) {
       a_step_is_fair(rota, before, id)
@@ -177,7 +177,9 @@ proof fn the_next_may_pass_all(rota: Rota, id: Int) {
     }
   }
 
-  if first_urgent(rota, rota.slots.size) is some(first) { prove rota.is_first_of_its_sort(first) }
+  if first_urgent(rota, rota.slots.size) is some(first) {
+    prove rota.is_first_of_its_urgency(first)
+  }
 }
 
 // If any of the first `count` frames is urgent, one of those comes first.

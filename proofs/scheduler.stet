@@ -40,11 +40,16 @@ proof fn a_slot_has_its_job(jobs: [Job], slots: [Slot?], starts: [Decoder], id: 
   claim any job in jobs { job.id == id and identical(slots[id], job.slot(starts)) }
 }
 
-proof fn a_first_job_is_first_of_its_sort(lanes: Lanes, job: Job, plan: Rota, starts: [Decoder]) {
+proof fn a_first_job_is_first_of_its_urgency(
+  lanes: Lanes,
+  job: Job,
+  plan: Rota,
+  starts: [Decoder],
+) {
   require agree(lanes.items(), plan.slots, starts), lanes.is_in_order()
   require identical(lanes.lane(job.is_urgent).first, some(job))
 
-  claim plan.is_first_of_its_sort(job.id) and identical(plan.slots[job.id], job.slot(starts))
+  claim plan.is_first_of_its_urgency(job.id) and identical(plan.slots[job.id], job.slot(starts))
 
   prove every other in 0..plan.slots.size {
     if plan.slots[other] is not none and plan.is_urgent(other) == job.is_urgent {
@@ -96,9 +101,9 @@ proof fn the_chosen_job_is_next(
 
   claim later.is_next(job.id)
 
-  a_first_job_is_first_of_its_sort(lanes, job, plan, starts)
+  a_first_job_is_first_of_its_urgency(lanes, job, plan, starts)
   prove job.is_urgent == choice.is_urgent
-  prove later.is_first_of_its_sort(job.id)
+  prove later.is_first_of_its_urgency(job.id)
   unfold agree(lanes.items(), plan.slots, starts)
   if choice.is_urgent {
     prove every other in 0..plan.slots.size {
@@ -109,7 +114,7 @@ proof fn the_chosen_job_is_next(
       a_slot_has_its_job(lanes.items(), plan.slots, starts, other)
     }
   } else if lanes.urgent.first is some(urgent) {
-    a_first_job_is_first_of_its_sort(lanes, urgent, plan, starts)
+    a_first_job_is_first_of_its_urgency(lanes, urgent, plan, starts)
 
     popping_empties_a_slot(job, lanes.items(), lanes.without_first(false), plan.slots, starts)
     unfold agree(lanes.without_first(false), plan.slots.with_item_at(job.id, none), starts)
@@ -204,10 +209,10 @@ proof fn a_turn_follows_the_rota(before: Job, job: Job, plan: Rota, starts: [Dec
   if before.slot(starts) is some(slot) { rota.a_turn_is_single_steps(plan, job.id, slot, taken) }
 }
 
-// One pass of the loop in `run`. The chosen lane's first job takes some steps, which make it
+// One iteration of the loop in `run`. The chosen lane's first job takes some steps, which make it
 // `turned`. Then it leaves if it has finished, or else moves to its place, which gives
 // `later_lanes`.
-proof fn a_pass_follows_the_rota(
+proof fn an_iteration_follows_the_rota(
   lanes: Lanes,
   choice: Choice,
   before: Job,
@@ -315,7 +320,7 @@ proof fn jobs_list_the_slots(jobs: [Job], plan: Rota, starts: [Decoder], min_ste
   }
 
   prove every frame in plan.waiting(min_steps) { listed.has(frame) } by {
-    rota.is_listed(plan, frame, min_steps)
+    rota.just_the_waiting_are_listed(plan, frame, min_steps)
     count_range(jobs, job => job.id == frame.id)
   }
 }
@@ -393,6 +398,6 @@ internal proof fn a_batch_is_fair(
     }
   }
 
-  rota.is_fair(plan, budget)
+  rota.every_budget_is_shared_fairly(plan, budget)
   prove every at in 0..dropped.size { later.steps_of(dropped[at].id) == dropped[at].effort.steps }
 }

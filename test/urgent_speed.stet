@@ -46,17 +46,17 @@ fn compare_with_no_urgency(seed: Int) {
   words = List.filled_by(count, _ => rng.bytes(8))
   sizes = List.filled_by(count, _ => Size(rng.between(4, 12)))
   urgency = List.filled_by(count, at => at == 0 or (at > 2 and rng.below(2) == 0))
-  plain_kinds = List.filled_by(count, at => fano.Kind.new(words[at], sizes[at], 100))
+  ordinary_kinds = List.filled_by(count, at => fano.Kind.new(words[at], sizes[at], 100))
   mixed_kinds = List.filled_by(count, at => fano.Kind.new(words[at], sizes[at], 100, urgency[at]))
 
-  var plain = fano.Receiver.new(code, plain_kinds, 4, steps_per_bit)
+  var ordinary = fano.Receiver.new(code, ordinary_kinds, 4, steps_per_bit)
   var mixed = fano.Receiver.new(code, mixed_kinds, 4, steps_per_bit)
   for _ in 0..10_000 {
     (kind_number, budget) = (rng.below(count), Int(steps_per_bit) * rng.between(200, 600))
     soft = silent_beacon(sizes[kind_number], words[kind_number])
-    plain.feed(soft)
+    ordinary.feed(soft)
     mixed.feed(soft)
-    if time_to_run(edit mixed, budget) > time_to_run(edit plain, budget) * 20 { slow_calls += 1 }
+    if time_to_run(edit mixed, budget) > time_to_run(edit ordinary, budget) * 20 { slow_calls += 1 }
     if slow_calls > 300 { panic("urgency made many calls 20 times as slow") }
   }
 }
