@@ -9,12 +9,12 @@ import random
 const simulated_amplitude = 32.0
 
 // A receiver saturates here, so a soft bit of this size stands for any louder level too.
-const full_scale = 127
+internal const full_scale = 127
 
 // `amplitude` is the size that a soft bit would have without noise, and `noise` is the standard
 // deviation of the noise, in the same units.
 pub type Channel { pub readonly amplitude: F64, pub readonly noise: F64 }
-  where is_level(amplitude) and is_level(noise)
+  where is_finite_and_positive(amplitude) and is_finite_and_positive(noise)
 
 pub data BadChannel {}
 
@@ -24,10 +24,13 @@ BadChannel is Shown {
   }
 }
 
-fn is_level(level: F64) -> Bool { level.is_finite() and level > 0.0 }
+fn is_finite_and_positive(value: F64) -> Bool { value.is_finite() and value > 0.0 }
 
 pub fn Channel.new(amplitude: F64, noise: F64) -> Channel fails BadChannel {
-  if not (is_level(amplitude) and is_level(noise)) { fail BadChannel {} }
+  if not (is_finite_and_positive(amplitude) and is_finite_and_positive(noise)) {
+    fail BadChannel {}
+  }
+
   Channel { amplitude, noise }
 }
 

@@ -1,4 +1,5 @@
-// Finds the frames in a stream of soft bits, and cuts them out for decoding.
+// Finds the frames in a stream of soft bits, and cuts them out. readying.stet has what's done to
+// them for decoding.
 //
 // A beacon is a sync word and its frame. Its sync word is only tried once the beacon's last soft
 // bit has been heard, or the pass has ended. So frames are found in the order that they end, and
@@ -10,17 +11,11 @@ import ./code { Code }
 import ./frame
 import ./kind { BadSetup, Kind }
 import ./pass { Frame, Pass }
+import ./readying { Amplitude, Level, amplitude_of, for_decoding, level_of }
 
 // The most soft bits that can be counted, if each counts once for every kind. It leaves room for
 // the ids of all the frames that they could give.
 internal const max_soft_bits = 1 << 55
-
-// A fade is measured over this many nonzero soft bits at a time.
-const group_size = 64
-
-// A level or an amplitude is from 1 to 128. This range is wider because the prover allows for
-// rounding.
-internal type Level = F64 where 0.5 <= it <= 256.0
 
 // Where a frame was in the stream, and how it was heard.
 internal data Origin {
@@ -37,7 +32,7 @@ internal data Found {
   origin: Origin,
   code: Code,
   soft: List<i8>,
-  amplitude: Level,
+  amplitude: Amplitude,
   is_urgent: Bool,
 } where frame.message_size(code, soft.size) is not none
 
@@ -194,38 +189,6 @@ fn Finder.frame_at(self, kind_number: Size, start: Size) -> Found? {
 
 fn beacon_size(code: Code, kind: Kind) -> Size {
   kind.sync_size() + frame.frame_size(code, kind.telemetry_size)
-}
-
-// The mean size of the soft bits that weren't lost.
-fn level_of(soft: [i8]) -> Level {
-  proved require soft.any(bit => bit != 0)
-
-  claim identical(result, pass.mean_level(soft))
-
-  (total, count) = (soft.sum(bit => Int(bit).abs()), soft.count(bit => bit != 0))
-  prove 1 <= count <= total <= 128 * count
-  F64(total) / F64(count)
-}
-
-// A metric that expects far more than it hears scores even the right bits as losses, and the search
-// can't get through. So the amplitude is at most twice the level of the quietest group.
-fn amplitude_of(soft: [i8], level: Level) -> Level {
-  claim identical(result, pass.amplitude(soft, level))
-
-  nonzero = soft.filter(bit => bit != 0)
-  totals = List.filled_by(nonzero.size / group_size, group => {
-    nonzero[group * group_size..(group + 1) * group_size].sum(bit => Int(bit).abs())
-  })
-
-  lowest = totals.min() else return level
-  min(level, F64(2 * lowest) / F64(group_size))
-}
-
-// A metric takes a soft bit at full scale as nearly certain. But a radio that only gives hard bits
-// may give them all that way, errors included, so they're brought just within it.
-fn for_decoding(bit: i8, is_upside_down: Bool) -> i8 {
-  unsaturated = bit.clamp(-126, 126)
-  if is_upside_down { -unsaturated } else { unsaturated }
 }
 
 // The claims above use these definitions, which are never compiled.

@@ -35,29 +35,6 @@ test "a frame is cut out when its last soft bit arrives" {
   ]
 }
 
-test "an upside-down frame is turned over, and full scale becomes 126" {
-  var finder = finder_of([8])
-  [found] = finder.feed(beacon("battery!").map(bit => if bit > 0 { i8(-128) } else { i8(127) }))
-    else panic("there's one frame")
-  expect found.origin.is_upside_down and found.origin.level == 40_527.0 / 318.0
-  expect found.soft == beacon("battery!", 126)[64..]
-}
-
-test "the level counts the sync word, and leaves out the soft bits that were lost" {
-  var finder = finder_of([8])
-  found = finder.feed(sync_word_alone(10) + silence(190) + beacon("battery!", 41)[254..])
-  expect found.map(each => each.origin.level) == [25.5]
-}
-
-test "the sync word counts toward the amplitude, and a frame with no full group has its level" {
-  var finder = finder_of([8])
-  quiet_word = sync_word_alone(10) + beacon("battery!", 100)[64..]
-  expect finder.feed(quiet_word).map(each => each.amplitude) == [20.0]
-
-  _ = finder.feed(silence(1) + sync_word_alone(10)[1..])
-  expect finder.end_pass().map(each => each.amplitude) == [10.0]
-}
-
 // A byte of telemetry takes 16 soft bits, so kind 0's first frame ends with the others' second.
 test "frames come in the order that they end, and a tie goes to the lower kind" {
   var finder = finder_of([12, 8, 8])

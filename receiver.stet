@@ -4,16 +4,14 @@
 import ./channel { Channel }
 import ./code { Code }
 import ./decoder { Decoder, Outcome }
-import ./finder { Finder, Found, Level, Origin, as_frames }
+import ./finder { Finder, Found, Origin, as_frames }
 import ./kind { BadSetup, Kind }
 import ./metric { Metric, Spacing }
 import ./pass { Frame, Pass }
+import ./readying { Level, metric_at }
 import ./rota { Rota }
 import ./scheduler { Report, Scheduler, StepsPerBit, progress, times_reported, total_steps }
 import ./search { Effort, max_steps }
-
-// A frame's metric expects noise of this many times its amplitude.
-const noise_per_amplitude = 0.8
 
 // What a Report says of a frame, and how it was heard.
 pub data ReceiverReport {
@@ -233,10 +231,6 @@ fn Receiver.free_spare_places(edit self) {
     @queue.shrink_to_fit()
     @most_waiting = @origins.size
   }
-}
-
-fn metric_at(amplitude: Level, spacing: Spacing) -> Metric {
-  Metric.new(Channel.new(amplitude, noise_per_amplitude * amplitude) catch _ { never }, spacing)
 }
 
 fn with_origin(take report: Report, origin: Origin) -> ReceiverReport {

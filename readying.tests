@@ -1,13 +1,18 @@
-// A Receiver's beacons, at levels that change or that reach full scale.
+// How beacons are readied, at levels that change or that reach full scale. A Finder shows what's
+// measured, and a Receiver shows what that does to the search.
 
 import random
-import ./channel { Channel }
 import ./code { layland_lushbaugh }
+import ./finder { Finder }
 import ./kind { Kind, usual_sync_word }
 import ./receiver { Receiver, ReceiverReport }
 import ./samples { dump }
 import ./search { Effort }
-import ./test/support/beacons { beacon, beacon_bits }
+import ./test/support/beacons { beacon, beacon_bits, silence, sync_word_alone }
+
+fn usual_finder() -> Finder {
+  Finder.new(layland_lushbaugh, [Kind.new(usual_sync_word, 8)])
+}
 
 // Returns the report of the one beacon in this stream, which has to be released.
 fn receive_beacon(soft: [i8], telemetry: [u8]) -> ReceiverReport {
@@ -31,6 +36,29 @@ fn with_errors(soft: [i8], interval: Size = 25) -> List<i8> {
 fn dipping(from: Size, to: Size) -> List<i8> {
   loud = beacon("battery!")
   with_errors(loud[..from] + beacon("battery!", 4)[from..to] + loud[to..])
+}
+
+test "an upside-down frame is turned over, and full scale becomes 126" {
+  var finder = usual_finder()
+  [found] = finder.feed(beacon("battery!").map(bit => if bit > 0 { i8(-128) } else { i8(127) }))
+    else panic("there's one frame")
+  expect found.origin.is_upside_down and found.origin.level == 40_527.0 / 318.0
+  expect found.soft == beacon("battery!", 126)[64..]
+}
+
+test "the level counts the sync word, and leaves out the soft bits that were lost" {
+  var finder = usual_finder()
+  found = finder.feed(sync_word_alone(10) + silence(190) + beacon("battery!", 41)[254..])
+  expect found.map(each => each.origin.level) == [25.5]
+}
+
+test "the sync word counts toward the amplitude, and a frame with no full group has its level" {
+  var finder = usual_finder()
+  quiet_word = sync_word_alone(10) + beacon("battery!", 100)[64..]
+  expect finder.feed(quiet_word).map(each => each.amplitude) == [20.0]
+
+  _ = finder.feed(silence(1) + sync_word_alone(10)[1..])
+  expect finder.end_pass().map(each => each.amplitude) == [10.0]
 }
 
 test "a beacon that fades or grows is released without a retreat" {
