@@ -169,19 +169,18 @@ fn Finder.frame_at(self, kind_number: Size, start: Size) -> Found? {
   claim if result is some(found) { found.origin.kind_number == kind_number }
 
   kind = @kinds[kind_number]
-  polarity = try kind.polarity_of(@recent[start..start + kind.sync_size()])
-  is_upside_down = polarity is :upside_down
+  sync = try kind.sync_match(@recent[start..start + kind.sync_size()])
   heard = @recent[start..].first_items(beacon_size(@code, kind))
   missing = beacon_size(@code, kind) - heard.size
   origin = Origin {
     kind_number,
     position: @position - @recent.size + start,
     level: level_of(heard),
-    is_upside_down,
+    is_upside_down: sync.is_upside_down,
     is_cut_short: missing > 0,
   }
 
-  var soft = heard[kind.sync_size()..].map(bit => for_decoding(bit, is_upside_down))
+  var soft = heard[kind.sync_size()..].map(bit => for_decoding(bit, sync.is_upside_down))
   soft.grow_by(missing, 0)
   amplitude = amplitude_of(heard, origin.level)
   Found { origin, code: @code, soft, amplitude, is_urgent: kind.is_urgent }

@@ -65,15 +65,16 @@ pub fn Kind.new(
 // How many bits the sync word has.
 internal fn Kind.sync_size(self) -> Size { @signs.size }
 
-internal type Polarity = upright | upside_down
+// How a sync word was heard.
+internal data SyncMatch { is_upside_down: Bool }
 
-// Says which way up these soft bits match the sync word, or returns none if they don't match it.
-// It goes by their correlation, so their level makes no difference.
-internal fn Kind.polarity_of(self, soft: [i8]) -> Polarity? {
+// Returns none if these soft bits don't match the sync word either way up. It goes by their
+// correlation, so their level makes no difference.
+internal fn Kind.sync_match(self, soft: [i8]) -> SyncMatch? {
   require soft.size == @signs.size
 
   claim (result is not none) == @is_matched_by(soft)
-  claim if result is some(polarity) { (polarity is :upside_down) == (@correlation(soft) < 0) }
+  claim if result is some(sync) { sync.is_upside_down == (@correlation(soft) < 0) }
   claim if result is not none { soft.any(bit => bit != 0) }
 
   var sum = 0, squares = 0
@@ -85,7 +86,7 @@ internal fn Kind.polarity_of(self, soft: [i8]) -> Polarity? {
   }
 
   if squares == 0 or 10_000 * sum * sum < @percent * @percent * soft.size * squares { return none }
-  if sum < 0 { :upside_down } else { :upright }
+  SyncMatch { is_upside_down: sum < 0 }
 }
 
 // The claims above use these definitions, which are never compiled.

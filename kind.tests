@@ -1,6 +1,9 @@
 import ./samples { dump }
 import ./test/support/beacons { damaged, silence, sync_word_alone }
 
+const upright = SyncMatch { is_upside_down: false }
+const upside_down = SyncMatch { is_upside_down: true }
+
 test "a kind has to be within its limits" {
   expect Kind.new(dump(1), 8) fails :sync_word_size(1)
   expect Kind.new(dump(33), 8) fails :sync_word_size(33)
@@ -22,34 +25,34 @@ test "a kind with several faults is refused for the first" {
 test "a kind can be at any of its limits" {
   word = dump(each(2, 32))
   kind = Kind.new(word, each(1, 1_048_576), each(1, 100))
-  expect kind.polarity_of(sync_word_alone(word: word)) == :upright
+  expect kind.sync_match(sync_word_alone(word: word)) == upright
 }
 
 test "a sync word matches either way up, at any level" {
   kind = Kind.new(usual_sync_word, 8, 100)
   level: i8 = each(1, 32, 127)
-  expect kind.polarity_of(sync_word_alone(level)) == :upright
-  expect kind.polarity_of(sync_word_alone(-level)) == :upside_down
+  expect kind.sync_match(sync_word_alone(level)) == upright
+  expect kind.sync_match(sync_word_alone(-level)) == upside_down
 }
 
 test "by default, 12 of the usual word's bits can be wrong, and 13 can't" {
   kind = Kind.new(usual_sync_word, 8)
-  expect kind.polarity_of(damaged(sync_word_alone(), 12)) == :upright
-  expect kind.polarity_of(damaged(sync_word_alone(), 13)) is none
+  expect kind.sync_match(damaged(sync_word_alone(), 12)) == upright
+  expect kind.sync_match(damaged(sync_word_alone(), 13)) is none
 }
 
 test "exactly the percent is a match" {
   kind = Kind.new(usual_sync_word, 8, 75)
-  expect kind.polarity_of(damaged(sync_word_alone(), 8)) == :upright
-  expect kind.polarity_of(damaged(sync_word_alone(), 9)) is none
+  expect kind.sync_match(damaged(sync_word_alone(), 8)) == upright
+  expect kind.sync_match(damaged(sync_word_alone(), 9)) is none
 }
 
 test "silence never matches" {
-  expect Kind.new(usual_sync_word, 8, 1).polarity_of(silence(64)) is none
+  expect Kind.new(usual_sync_word, 8, 1).sync_match(silence(64)) is none
 }
 
 test "the loudest soft bits match the longest word" {
   loudest = List.filled(256, i8(-128))
-  expect Kind.new(List.filled(32, u8(0)), 8, 100).polarity_of(loudest) == :upright
-  expect Kind.new(List.filled(32, u8(0xff)), 8, 100).polarity_of(loudest) == :upside_down
+  expect Kind.new(List.filled(32, u8(0)), 8, 100).sync_match(loudest) == upright
+  expect Kind.new(List.filled(32, u8(0xff)), 8, 100).sync_match(loudest) == upside_down
 }
