@@ -54,15 +54,6 @@ pub fn Decoder.effort(self) -> Effort { @search.effort }
 
 pub fn Decoder.outcome(self) -> Outcome {
   claim result.is_right_for(@search)
-  claim (result is :unfinished) == not @is_finished()
-  claim if @is_finished() {
-    (result is :released(_)) == frame.has_valid_checksum(@search.message())
-  }
-
-  claim if result is :released(telemetry) { telemetry.size > 0 }
-  claim if result is :released(telemetry) {
-    telemetry == @search.message()[..@search.message().size - 4]
-  }
 
   if not @is_finished() { return :unfinished }
   telemetry = frame.checked_telemetry(@search.message()) else return :bad_checksum

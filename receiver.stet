@@ -181,7 +181,7 @@ fn Receiver.add_all(edit self, take frames: List<Found>) {
     invariant every id: Size { @queue.times_waiting(id) == Int(@origins.has(id)) }
 
     metric = metric_at(found.amplitude, @spacing)
-    id = @queue.add_frame(found.code, metric, found.soft, found.is_urgent) catch _ { never }
+    id = @queue.add_with_urgency(found.code, metric, found.soft, found.is_urgent) catch _ { never }
     @origins[id] = found.origin
     @frames = proof_only(@frames + [found.as_frame()])
   }

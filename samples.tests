@@ -50,7 +50,7 @@ pub fn dump(size: Size) -> List<u8> { List.filled_by(size, i => u8.wrap(i)) }
 // Queues a frame, and returns its id.
 pub fn add_sample(edit scheduler: Scheduler, sample: Sample, is_urgent: Bool = false) -> Size {
   if is_urgent {
-    return scheduler.add_frame(layland_lushbaugh, sample.metric, sample.soft, true)
+    return scheduler.add_with_urgency(layland_lushbaugh, sample.metric, sample.soft, is_urgent)
   }
 
   scheduler.add(layland_lushbaugh, sample.metric, sample.soft)

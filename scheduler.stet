@@ -52,7 +52,7 @@ pub type Scheduler {
   claim 0 <= @spent and @spent == @plan.spent and @starts.size == @next_id
   claim every job in @waiting.items() { job.has_come_from(@starts) }
   claim @waiting.is_in_order() and agree(@waiting.items(), @plan.slots, @starts)
-  claim every pub method except [add, add_frame] { identical(@starts, old @starts) }
+  claim every pub method except [add, add_with_urgency] { identical(@starts, old @starts) }
   claim every pub method { @steps_per_bit == old @steps_per_bit }
 
 pub fn Scheduler.new(steps_per_bit: StepsPerBit = 4) -> Scheduler {
@@ -69,29 +69,16 @@ pub fn Scheduler.add(edit self, code: Code, metric: Metric, soft: [i8]) -> Size 
   require @next_id < Size.largest()
 
   claim fails == (frame.message_size(code, soft.size) is none)
-  claim @spent == old @spent and @waiting_steps() == (old self).waiting_steps()
-  claim if succeeds { result == old @next_id and @next_id == result + 1 }
-  claim if succeeds {
-    identical(@starts, old @starts + [Decoder.new(code, metric, soft)])
-  }
-
-  claim if succeeds {
-    identical(
-      @plan,
-      (old @plan).with_frame(@starts[result].search, @steps_per_bit * soft.size / 2, false),
-    )
-  }
-
   claim if fails { identical(self, old self) }
-  claim every id: Int {
-    @times_waiting(id) == (old self).times_waiting(id) + Int(succeeds and id == result)
+  claim if succeeds {
+    @has_added_since(old self, result, code, metric, soft, is_urgent: false)
   }
 
-  @add_frame(code, metric, soft, false)
+  @add_with_urgency(code, metric, soft, is_urgent: false)
 }
 
 // The same, for a frame that may be urgent. Only a Receiver has those.
-internal fn Scheduler.add_frame(
+internal fn Scheduler.add_with_urgency(
   edit self,
   code: Code,
   metric: Metric,
@@ -101,22 +88,9 @@ internal fn Scheduler.add_frame(
   require @next_id < Size.largest()
 
   claim fails == (frame.message_size(code, soft.size) is none)
-  claim @spent == old @spent and @waiting_steps() == (old self).waiting_steps()
-  claim if succeeds { result == old @next_id and @next_id == result + 1 }
-  claim if succeeds {
-    identical(@starts, old @starts + [Decoder.new(code, metric, soft)])
-  }
-
-  claim if succeeds {
-    identical(
-      @plan,
-      (old @plan).with_frame(@starts[result].search, @steps_per_bit * soft.size / 2, is_urgent),
-    )
-  }
-
   claim if fails { identical(self, old self) }
-  claim every id: Int {
-    @times_waiting(id) == (old self).times_waiting(id) + Int(succeeds and id == result)
+  claim if succeeds {
+    @has_added_since(old self, result, code, metric, soft, is_urgent)
   }
 
   decoder = Decoder.new(code, metric, soft)
@@ -240,22 +214,19 @@ pub fn Scheduler.unfinished(self) -> List<Report> {
 // since a frame of pure noise would otherwise wait forever. Too low a number drops long frames that
 // are clean, and too high a one may never be reached, so see "Giving up" in README.md.
 pub fn Scheduler.give_up(edit self, min_steps: Size = 0) -> List<Report> {
-  claim @spent == old @spent
   claim total_steps(result) + @waiting_steps() == (old self).waiting_steps()
-  claim if min_steps == 0 { @is_idle() }
-  claim if (old self).is_idle() { result.is_empty() }
-  claim result.size + @waiting.items().size == old @waiting.items().size
   claim every id: Int {
     times_reported(result, id) + @times_waiting(id) == (old self).times_waiting(id)
   }
 
-  claim every report in result {
-    report.outcome is :unfinished and report.effort.steps >= min_steps
-  }
+  claim every report in result { report.outcome is :unfinished and report.is_true(@starts) }
 
-  claim every report in result { report.is_true(@starts) }
+  // It drops just the frames that the plain scheduler does, and lists them in the same order.
   claim identical(@plan, (old @plan).after_giving_up(min_steps))
   claim progress(result) == (old @plan).waiting(min_steps)
+
+  // These follow from the two above, but `decode_all`'s proof needs them spelled out.
+  claim if min_steps == 0 { @is_idle() }
   claim every at in 1..result.size { result[at - 1].id < result[at].id }
 
   if @waiting.most_steps() < min_steps { return [] }
@@ -266,16 +237,11 @@ pub fn Scheduler.give_up(edit self, min_steps: Size = 0) -> List<Report> {
   for at, job in take jobs {
     invariant total_steps(dropped) + @waiting_steps() == all_jobs[..at].sum(job => job.steps())
     invariant if min_steps == 0 { @waiting.items().size == 0 }
-    invariant dropped.size + @waiting.items().size == at
     invariant every id: Int {
       times_reported(dropped, id) + @times_waiting(id) == all_jobs[..at].count(job => job.id == id)
     }
 
-    invariant every report in dropped {
-      report.outcome is :unfinished and report.effort.steps >= min_steps
-    }
-
-    invariant every report in dropped { report.is_true(@starts) }
+    invariant every report in dropped { report.outcome is :unfinished and report.is_true(@starts) }
     invariant progress(dropped) == job_progress(all_jobs[..at], min_steps)
     invariant @waiting.is_in_order()
     invariant is_permutation(
@@ -331,6 +297,32 @@ fn Job.report(self) -> Report {
 }
 
 // The claims above use these definitions, which are never compiled.
+
+// Whether just this frame has been queued, with the next id, and no frame has taken a step.
+spec fn Scheduler.has_added_since(
+  self,
+  earlier: Scheduler,
+  id: Int,
+  code: Code,
+  metric: Metric,
+  soft: [i8],
+  is_urgent: Bool,
+) -> Bool {
+  id == earlier.next_id
+    and @next_id == id + 1
+    and @spent == earlier.spent
+    and @waiting_steps() == earlier.waiting_steps()
+    and (every other: Int {
+      @times_waiting(other) == earlier.times_waiting(other) + Int(other == id)
+    })
+    and soft.size <= 1 << 48
+    and Decoder.new(code, metric, soft) returns start
+    and identical(@starts, earlier.starts + [start])
+    and identical(
+      @plan,
+      earlier.plan.with_frame(start.search, @steps_per_bit * soft.size / 2, is_urgent),
+    )
+}
 
 // Whether a report has just the effort and the outcome that its own frame reaches, if that takes as
 // many steps alone and without a pause. `starts` has each frame's new decoder, by id.

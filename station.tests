@@ -78,7 +78,7 @@ fn Station.queue_those_ending(edit self, end: Size) {
     limits = groups.map(group => 2.0 * group.sum(bit => F64(bit).abs()) / 64.0)
     amplitude = min(level, limits.min() else level)
     metric = Metric.new(Channel.new(amplitude, 0.8 * amplitude), @spacing)
-    _ = @queue.add_frame(@code, metric, soft, @kinds[found.kind_number].is_urgent)
+    _ = @queue.add_with_urgency(@code, metric, soft, @kinds[found.kind_number].is_urgent)
     @queued.push(Queued {
       found,
       position: @earlier_bits + found.start,
