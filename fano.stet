@@ -10,6 +10,7 @@ import ./channel
 import ./code
 import ./decoder
 import ./frame
+import ./job
 import ./kind
 import ./metric
 import ./receiver
@@ -27,7 +28,7 @@ pub type Outcome = decoder.Outcome
 pub type Effort = search.Effort
 pub type Scheduler = scheduler.Scheduler
 pub type StepsPerBit = scheduler.StepsPerBit
-pub type Report = scheduler.Report
+pub type Report = job.Report
 pub type Kind = kind.Kind
 pub type BadSetup = kind.BadSetup
 pub type Receiver = receiver.Receiver

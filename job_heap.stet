@@ -14,8 +14,8 @@ type Place { job: Job, extremes: Extremes = Extremes {} }
 // What's known of some jobs together. The defaults are for no jobs.
 data Extremes { most_steps: Int = -1, lowest_ceiling: Int = Int.max_value() }
 
-fn Job.extremes(self) -> Extremes {
-  Extremes { most_steps: @steps(), lowest_ceiling: @ceiling() }
+fn extremes_of(job: Job) -> Extremes {
+  Extremes { most_steps: job.steps(), lowest_ceiling: job.ceiling() }
 }
 
 fn Extremes.merged(self, other: Extremes) -> Extremes {
@@ -78,8 +78,13 @@ fn JobHeap.replace_first(edit self, take job: Job) -> Job {
     decreases @places.size - at
 
     (left, right) = (2 * at + 1, 2 * at + 2)
-    child = if right < @places.size and @goes_before(right, left) { right } else { left }
-    if not @goes_before(child, at) { break }
+    child = if right < @places.size and goes_before(@job_at(right), @job_at(left)) {
+      right
+    } else {
+      left
+    }
+
+    if not goes_before(@job_at(child), @job_at(at)) { break }
 
     @swap_with_child(at, child)
     at = child
@@ -122,7 +127,7 @@ fn JobHeap.rise(edit self, start: Size) {
     decreases at
 
     parent = (at - 1) / 2
-    if @goes_before(at, parent) {
+    if goes_before(@job_at(at), @job_at(parent)) {
       @swap_jobs(parent, at)
     } else if @places[at].extremes == @fresh_extremes(at) {
       return
@@ -146,10 +151,10 @@ fn JobHeap.swap_with_child(edit self, at: Size, child: Size) {
   @refresh(child)
 }
 
-fn JobHeap.goes_before(self, at: Size, other: Size) -> Bool {
-  require at < @places.size, other < @places.size
+fn JobHeap.job_at(self, at: Size) -> read Job {
+  require at < @places.size
 
-  goes_before(@places[at].job, @places[other].job)
+  @places[at].job
 }
 
 fn JobHeap.swap_jobs(edit self, at: Size, other: Size) {
@@ -171,7 +176,7 @@ fn JobHeap.refresh(edit self, at: Size) {
 fn JobHeap.fresh_extremes(self, at: Size) -> Extremes {
   require at < @places.size
 
-  @places[at].job.extremes().merged(@extremes_at(2 * at + 1)).merged(@extremes_at(2 * at + 2))
+  extremes_of(@places[at].job).merged(@extremes_at(2 * at + 1)).merged(@extremes_at(2 * at + 2))
 }
 
 fn JobHeap.extremes_at(self, at: Int) -> Extremes { @places.get(at)?.extremes else Extremes {} }

@@ -134,11 +134,6 @@ fn Lane.into_list(take self) -> List<Job> {
   jobs
 }
 
-fn goes_before(a: Job, b: Job) -> Bool {
-  if a.is_in_first_turn() != b.is_in_first_turn() { return a.is_in_first_turn() }
-  a.turn_end < b.turn_end or (a.turn_end == b.turn_end and a.id < b.id)
-}
-
 // The claims use these definitions, which are never compiled.
 
 spec fn Lanes.items(self) -> [Job] { @others.items() + @urgent.items() }

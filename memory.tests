@@ -3,10 +3,10 @@
 
 import sim
 import ./code { layland_lushbaugh }
+import ./job { Report }
 import ./kind { Kind, usual_sync_word }
 import ./receiver { Receiver }
 import ./samples { add_sample, clean, corrupt, hopeless, scheduler_of, silent }
-import ./scheduler { Report }
 import ./test/support/beacons { beacon, silence, silent_beacon, sync_word_alone }
 
 // README.md promises these.

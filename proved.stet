@@ -10,10 +10,11 @@ must terminate
 
 import ./decoder { Decoder }
 import ./fano
+import ./job { Report }
 import ./pass { Frame, Pass }
 import ./receiver { Receiver, with_frames, without_origins }
 import ./rota { Rota }
-import ./scheduler { Report, Scheduler, progress }
+import ./scheduler { Scheduler, progress }
 import ./search
 
 // However a frame's steps are divided into turns, its decoder ends up just as if it had been given

@@ -5,12 +5,13 @@ import ./channel { Channel }
 import ./code { Code }
 import ./decoder { Decoder, Outcome }
 import ./finder { Finder, Found, Origin, as_frames }
+import ./job { Report }
 import ./kind { BadSetup, Kind }
 import ./metric { Metric, Spacing }
 import ./pass { Frame, Pass }
 import ./readying { Level, metric_at }
 import ./rota { Rota }
-import ./scheduler { Report, Scheduler, StepsPerBit, progress, times_reported, total_steps }
+import ./scheduler { Scheduler, StepsPerBit, progress, times_reported, total_steps }
 import ./search { Effort, max_steps }
 
 // What a Report says of a frame, and how it was heard.

@@ -12,25 +12,15 @@
 part job_heap, lanes, proofs/job_heap, proofs/scheduler
 
 import ./code { Code }
-import ./decoder { BadFrameSize, Decoder, Outcome }
+import ./decoder { BadFrameSize, Decoder }
 import ./frame
+import ./job { Job, Report, goes_before }
 import ./metric { Metric }
 import ./rota { Progress, Rota, Slot }
-import ./search { Effort, after_in_parts, max_steps, was_unfinished }
-
-// `id` is what `add` returned for the frame.
-pub data Report { id: Size, outcome: Outcome, effort: Effort }
+import ./search { after_in_parts, max_steps, was_unfinished }
 
 // The steps in a turn, for each bit of a frame's message and tail. A clean frame needs one.
 pub type StepsPerBit = u16 where it >= 1
-
-// `turn_end` is the decoder's step count at which its turn ends. A turn that the budget cuts short
-// is carried on later, so it makes no difference how a budget is split up.
-type Job { id: Size, is_urgent: Bool, turn_size: Int, turn_end: Int, decoder: Decoder }
-  claim 0 < @turn_size <= @turn_end
-    and 0 <= @decoder.effort().steps < @turn_end <= @decoder.effort().steps + @turn_size
-  claim @decoder.effort().steps <= max_steps
-  claim (@turn_end == @turn_size) == (@decoder.effort().steps < @turn_size)
 
 pub type Scheduler {
   internal readonly steps_per_bit: StepsPerBit,
@@ -99,7 +89,7 @@ internal fn Scheduler.add_with_urgency(
   @next_id += 1
   @starts = proof_only(@starts + [decoder])
   @plan = proof_only(@plan.with_frame(decoder.search, turn_size, is_urgent))
-  job = Job { id, is_urgent, turn_size, turn_end: turn_size, decoder }
+  job = Job.new(id, is_urgent, turn_size, decoder)
   spec added = job
   @waiting.push(job)
   proof adding_fills_a_new_slot(
@@ -267,35 +257,6 @@ internal fn Scheduler.shrink_to_fit(edit self) {
   @waiting.shrink_to_fit()
 }
 
-fn Job.is_in_first_turn(self) -> Bool { @turn_end == @turn_size }
-
-// No rival's later turn may take it beyond this many steps while the job waits.
-fn Job.ceiling(self) -> Int {
-  if @is_in_first_turn() { 0 } else { @steps() + @turn_size }
-}
-
-// Runs the rest of the job's turn, or `limit` steps if that's less. Returns the steps that it took.
-fn Job.take_turn(edit self, limit: Size) -> Size {
-  require not @decoder.is_finished(), 0 <= @steps() < @turn_end
-  require 0 < limit <= max_steps - @steps()
-
-  claim result == @steps() - (old self).steps()
-  claim 0 < result <= limit
-  claim @has_had_a_turn_since(old self)
-  claim never allocates
-
-  before = @steps()
-  @decoder.run(min(@turn_end - before, limit))
-  if @decoder.effort().steps == @turn_end { @turn_end += @turn_size }
-  @steps() - before
-}
-
-fn Job.steps(self) -> Int { @decoder.effort().steps }
-
-fn Job.report(self) -> Report {
-  Report { id: @id, outcome: @decoder.outcome(), effort: @decoder.effort() }
-}
-
 // The claims above use these definitions, which are never compiled.
 
 // Whether just this frame has been queued, with the next id, and no frame has taken a step.
@@ -322,21 +283,6 @@ spec fn Scheduler.has_added_since(
       @plan,
       earlier.plan.with_frame(start.search, @steps_per_bit * soft.size / 2, is_urgent),
     )
-}
-
-// Whether a report has just the effort and the outcome that its own frame reaches, if that takes as
-// many steps alone and without a pause. `starts` has each frame's new decoder, by id.
-internal spec fn Report.is_true(self, starts: [Decoder]) -> Bool {
-  @id < starts.size and @is_true_of(starts[@id])
-}
-
-internal spec fn Report.is_true_of(self, start: Decoder) -> Bool {
-  alone = start.search.after(@effort.steps) else return false
-  @effort == alone.effort and @outcome.is_right_for(alone)
-}
-
-spec fn Job.has_come_from(self, starts: [Decoder]) -> Bool {
-  @id < starts.size and @decoder.has_come_from(starts[@id])
 }
 
 internal spec fn progress(reports: [Report]) -> [Progress] {

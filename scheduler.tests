@@ -2,6 +2,7 @@ import ./code { layland_lushbaugh }
 import ./samples {
   add_sample, clean, corrupt, dump, heard, hopeless, noiseless, scheduler_of, silent,
 }
+import ./search { Effort }
 
 fn ids(reports: [Report]) -> List<Size> { reports.map(report => report.id) }
 fn steps(reports: [Report]) -> List<Int> { reports.map(report => report.effort.steps) }

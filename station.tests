@@ -7,10 +7,11 @@ import ./channel { Channel }
 import ./code { Code, layland_lushbaugh }
 import ./decoder { Decoder }
 import ./frame
+import ./job { Report }
 import ./kind { Kind }
 import ./metric { Metric }
 import ./receiver { Receiver, ReceiverReport }
-import ./scheduler { Report, Scheduler }
+import ./scheduler { Scheduler }
 import ./test/support/beacons { bits_of }
 
 data PlainKind { word: List<u8>, telemetry_size: Size, percent: Int, is_urgent: Bool }

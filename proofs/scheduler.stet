@@ -7,21 +7,21 @@ spec fn agree(jobs: [Job], slots: [Slot?], starts: [Decoder]) -> Bool {
   opaque
   slots.size == starts.size
     and (every job in jobs {
-      job.id < slots.size and identical(slots[job.id], job.slot(starts))
+      job.id < slots.size and identical(slots[job.id], slot_of(job, starts))
     })
     and every id in 0..slots.size {
       jobs.count(job => job.id == id) == Int(slots[id] is not none)
     }
 }
 
-spec fn Job.slot(self, starts: [Decoder]) -> Slot? {
-  start = try starts.get(@id)
+spec fn slot_of(job: Job, starts: [Decoder]) -> Slot? {
+  start = try starts.get(job.id)
   Slot {
     start: start.search,
-    is_urgent: @is_urgent,
-    turn_size: @turn_size,
-    turn_end: @turn_end,
-    steps: @steps(),
+    is_urgent: job.is_urgent,
+    turn_size: job.turn_size,
+    turn_end: job.turn_end,
+    steps: job.steps(),
   }
 }
 
@@ -37,7 +37,7 @@ spec fn Lanes.without_first(self, is_urgent: Bool) -> [Job] {
 proof fn a_slot_has_its_job(jobs: [Job], slots: [Slot?], starts: [Decoder], id: Int) {
   require agree(jobs, slots, starts), 0 <= id < slots.size, slots[id] is not none
 
-  claim any job in jobs { job.id == id and identical(slots[id], job.slot(starts)) }
+  claim any job in jobs { job.id == id and identical(slots[id], slot_of(job, starts)) }
 }
 
 proof fn a_first_job_is_first_of_its_urgency(
@@ -49,7 +49,7 @@ proof fn a_first_job_is_first_of_its_urgency(
   require agree(lanes.items(), plan.slots, starts), lanes.is_in_order()
   require identical(lanes.lane(job.is_urgent).first, some(job))
 
-  claim plan.is_first_of_its_urgency(job.id) and identical(plan.slots[job.id], job.slot(starts))
+  claim plan.is_first_of_its_urgency(job.id) and identical(plan.slots[job.id], slot_of(job, starts))
 
   prove every other in 0..plan.slots.size {
     if plan.slots[other] is not none and plan.is_urgent(other) == job.is_urgent {
@@ -72,9 +72,9 @@ proof fn the_chosen_job_stays_next(
   require identical(lanes.lane(choice.is_urgent).first, some(job))
   require taken <= choice.limit, job.steps() + taken <= job.turn_end
 
-  claim plan.stays_next(job.id, taken) and identical(plan.slots[job.id], job.slot(starts))
+  claim plan.stays_next(job.id, taken) and identical(plan.slots[job.id], slot_of(job, starts))
 
-  if job.slot(starts) is some(slot) {
+  if slot_of(job, starts) is some(slot) {
     prove every more in 0..taken {
       plan.with_steps(job.id, slot, slot.steps + more).is_next(job.id)
     } by {
@@ -94,7 +94,7 @@ proof fn the_chosen_job_is_next(
 ) {
   require agree(lanes.items(), plan.slots, starts), lanes.is_in_order(), lanes.allows(choice)
   require identical(lanes.lane(choice.is_urgent).first, some(job)),
-    identical(job.slot(starts), some(slot))
+    identical(slot_of(job, starts), some(slot))
   require 0 <= more < choice.limit, job.steps() + more < job.turn_end
 
   spec later = plan.with_steps(job.id, slot, slot.steps + more)
@@ -119,7 +119,7 @@ proof fn the_chosen_job_is_next(
     popping_empties_a_slot(job, lanes.items(), lanes.without_first(false), plan.slots, starts)
     unfold agree(lanes.without_first(false), plan.slots.with_item_at(job.id, none), starts)
     prove every behind in lanes.others.rest.items() {
-      behind.id < later.slots.size and identical(later.slots[behind.id], behind.slot(starts))
+      behind.id < later.slots.size and identical(later.slots[behind.id], slot_of(behind, starts))
     }
 
     prove not later.may_go_ahead(urgent.id)
@@ -154,7 +154,7 @@ proof fn pushing_fills_a_slot(
   require agree(rest, slots, starts), is_permutation(jobs, rest + [job])
   require job.id < slots.size, slots[job.id] is none
 
-  claim agree(jobs, slots.with_item_at(job.id, job.slot(starts)), starts)
+  claim agree(jobs, slots.with_item_at(job.id, slot_of(job, starts)), starts)
 }
 
 proof fn giving_up_empties_slots(
@@ -175,21 +175,10 @@ proof fn giving_up_empties_slots(
   unfold agree(kept, slots, starts)
 }
 
-// Whether this is `before` after some or all of its turn. Only a whole turn starts a new one.
-spec fn Job.has_had_a_turn_since(self, before: Job) -> Bool {
-  @id == before.id
-    and @is_urgent == before.is_urgent
-    and @turn_size == before.turn_size
-    and before.steps() < @steps() <= before.turn_end
-    and @turn_end
-      == (if @steps() == before.turn_end { @steps() + @turn_size } else { before.turn_end })
-    and identical(some(@decoder.search), before.decoder.search.after(@steps() - before.steps()))
-}
-
 proof fn a_turn_follows_the_rota(before: Job, job: Job, plan: Rota, starts: [Decoder]) {
   require before.has_come_from(starts), job.has_had_a_turn_since(before)
   require plan.stays_next(job.id, job.steps() - before.steps()),
-    identical(plan.slots[job.id], before.slot(starts))
+    identical(plan.slots[job.id], slot_of(before, starts))
 
   spec later = plan.after(job.steps() - before.steps())
 
@@ -198,7 +187,7 @@ proof fn a_turn_follows_the_rota(before: Job, job: Job, plan: Rota, starts: [Dec
     identical(later.slots, plan.slots.with_item_at(job.id, none))
       and later.finished == plan.finished + [Progress { id: job.id, steps: job.steps() }]
   } else {
-    identical(later.slots, plan.slots.with_item_at(job.id, job.slot(starts)))
+    identical(later.slots, plan.slots.with_item_at(job.id, slot_of(job, starts)))
       and later.finished == plan.finished
   }
 
@@ -206,7 +195,9 @@ proof fn a_turn_follows_the_rota(before: Job, job: Job, plan: Rota, starts: [Dec
   taken = job.steps() - before.steps()
   after_in_parts(start, before.steps(), taken)
   was_unfinished(start, job.steps())
-  if before.slot(starts) is some(slot) { rota.a_turn_is_single_steps(plan, job.id, slot, taken) }
+  if slot_of(before, starts) is some(slot) {
+    rota.a_turn_is_single_steps(plan, job.id, slot, taken)
+  }
 }
 
 // One iteration of the loop in `run`. The chosen lane's first job takes some steps, which make it
