@@ -57,7 +57,7 @@ fn JobHeap.pop(edit self) -> Job? {
   Place { job: last, .. } = try @places.pop()
   if @places.is_empty() { return last }
   prove identical(@items() + [last], (old self).items())
-  @rise((@places.size - 1) / 2)  // This only takes `last` out of the extremes above it.
+  @refresh_upward((@places.size - 1) / 2)  // That's the place that was above `last`.
   @replace_first(last)
 }
 
@@ -74,16 +74,12 @@ fn JobHeap.replace_first(edit self, take job: Job) -> Job {
   var at: Size = 0
   while 2 * at + 1 < @places.size {
     invariant is_permutation(@items() + [first], (old self).items() + [old job])
-    invariant if (old self).is_in_order() { @is_fresh_except(-1) and may_sink(@items(), at) }
+    invariant if (old self).is_in_order() { @is_fresh() and may_sink(@items(), at) }
     decreases @places.size - at
 
     (left, right) = (2 * at + 1, 2 * at + 2)
-    child = if right < @places.size and goes_before(@job_at(right), @job_at(left)) {
-      right
-    } else {
-      left
-    }
-
+    is_right_first = right < @places.size and goes_before(@job_at(right), @job_at(left))
+    child = if is_right_first { right } else { left }
     if not goes_before(@job_at(child), @job_at(at)) { break }
 
     @swap_with_child(at, child)
@@ -109,8 +105,7 @@ fn JobHeap.into_list(take self) -> List<Job> {
 
 fn JobHeap.shrink_to_fit(edit self) { @places.shrink_to_fit() }
 
-// Moves a job up to its place, and refreshes the extremes on the way. It stops at the first place
-// where nothing changes, so that filling a heap seldom has to go far.
+// Moves a new job up to its place.
 fn JobHeap.rise(edit self, start: Size) {
   require start < @places.size
 
@@ -118,7 +113,6 @@ fn JobHeap.rise(edit self, start: Size) {
 
   claim if was_ready { @is_in_order() }
   claim is_permutation(@items(), (old self).items())
-  claim if is_heap((old self).items(), goes_before) { identical(@items(), (old self).items()) }
 
   var at = start
   while at > 0 {
@@ -127,14 +121,33 @@ fn JobHeap.rise(edit self, start: Size) {
     decreases at
 
     parent = (at - 1) / 2
-    if goes_before(@job_at(at), @job_at(parent)) {
-      @swap_jobs(parent, at)
-    } else if @places[at].extremes == @fresh_extremes(at) {
-      return
-    }
+    if not goes_before(@job_at(at), @job_at(parent)) { break }
 
+    @swap_jobs(parent, at)
     @refresh(at)
     at = parent
+  }
+
+  @refresh_upward(at)
+}
+
+// Refreshes the extremes here, and then in the places above. It stops at the first place where
+// nothing changes, so that filling a heap seldom has to go far.
+fn JobHeap.refresh_upward(edit self, start: Size) {
+  require start < @places.size
+
+  claim if (old self).is_fresh_except(start) { @is_fresh() }
+  claim identical(@items(), (old self).items())
+
+  var at = start
+  while at > 0 {
+    invariant at < @places.size and identical(@items(), (old self).items())
+    invariant if (old self).is_fresh_except(start) { @is_fresh_except(at) }
+    decreases at
+
+    if @places[at].extremes == @fresh_extremes(at) { return }
+    @refresh(at)
+    at = (at - 1) / 2
   }
 
   @refresh(0)
@@ -145,7 +158,7 @@ fn JobHeap.swap_with_child(edit self, at: Size, child: Size) {
   require 0 < child < @places.size, at == (child - 1) / 2
 
   claim identical(@items(), (old self).items().swapped(at, child))
-  claim if (old self).is_fresh_except(-1) { @is_fresh_except(-1) }
+  claim if (old self).is_fresh() { @is_fresh() }
 
   @swap_jobs(at, child)
   @refresh(child)
@@ -185,9 +198,7 @@ fn JobHeap.extremes_at(self, at: Int) -> Extremes { @places.get(at)?.extremes el
 
 spec fn JobHeap.items(self) -> [Job] { @places.map(place => place.job) }
 
-spec fn JobHeap.is_in_order(self) -> Bool {
-  is_heap(@items(), goes_before) and @is_fresh_except(-1)
-}
+spec fn JobHeap.is_in_order(self) -> Bool { is_heap(@items(), goes_before) and @is_fresh() }
 
 // Whether these are just the extremes of the jobs.
 spec fn Extremes.are_of(self, jobs: [Job]) -> Bool {
@@ -201,6 +212,12 @@ spec fn is_most_steps(most: Int, jobs: [Job]) -> Bool {
     and (most == -1 or any job in jobs { job.steps() == most })
 }
 
+// Whether every place's extremes are up to date.
+spec fn JobHeap.is_fresh(self) -> Bool {
+  every at in 0..@places.size { @places[at].extremes == @fresh_extremes(at) }
+}
+
+// The same, but this one place's may not be.
 spec fn JobHeap.is_fresh_except(self, stale: Int) -> Bool {
   every at in 0..@places.size { at == stale or @places[at].extremes == @fresh_extremes(at) }
 }

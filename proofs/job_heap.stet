@@ -3,7 +3,7 @@
 part of scheduler
 
 proof fn the_top_has_the_extremes(heap: JobHeap) {
-  require heap.is_fresh_except(-1)
+  require heap.is_fresh()
 
   claim heap.extremes_at(0).are_of(heap.items())
 
@@ -18,7 +18,7 @@ proof fn the_top_has_the_extremes(heap: JobHeap) {
 }
 
 proof fn the_top_covers(heap: JobHeap, at: Int) {
-  require heap.is_fresh_except(-1), 0 <= at < heap.places.size
+  require heap.is_fresh(), 0 <= at < heap.places.size
 
   claim heap.places[0].extremes.merged(heap.places[at].extremes) == heap.places[0].extremes
 
@@ -26,7 +26,7 @@ proof fn the_top_covers(heap: JobHeap, at: Int) {
 }
 
 proof fn some_job_has_the_extremes(heap: JobHeap, at: Int) {
-  require heap.is_fresh_except(-1), 0 <= at < heap.places.size
+  require heap.is_fresh(), 0 <= at < heap.places.size
 
   claim any job in heap.items() { job.steps() == heap.places[at].extremes.most_steps }
   claim any job in heap.items() { job.ceiling() == heap.places[at].extremes.lowest_ceiling }
