@@ -5,14 +5,16 @@
 // left. So each place has the extremes of its own job and all those below it, and a change only has
 // to mend one path. The library's Heap doesn't say which jobs it moves.
 
-part of scheduler
+part proofs/job_heap
+
+import ./job { Job, Report, goes_before }
 
 // The places below `at` are `2 * at + 1` and `2 * at + 2`.
-type JobHeap { places: List<Place> = [] }
+internal type JobHeap { places: List<Place> }
 type Place { job: Job, extremes: Extremes = Extremes {} }
 
 // What's known of some jobs together. The defaults are for no jobs.
-data Extremes { most_steps: Int = -1, lowest_ceiling: Int = Int.max_value() }
+internal data Extremes { most_steps: Int = -1, lowest_ceiling: Int = Int.max_value() }
 
 fn extremes_of(job: Job) -> Extremes {
   Extremes { most_steps: job.steps(), lowest_ceiling: job.ceiling() }
@@ -25,17 +27,21 @@ fn Extremes.merged(self, other: Extremes) -> Extremes {
   }
 }
 
+internal fn JobHeap.new() -> JobHeap { JobHeap { places: [] } }
+
+internal fn JobHeap.size(self) -> Size { @places.size }
+
 // The extremes of all the jobs.
-fn JobHeap.overall(self) -> Extremes {
+internal fn JobHeap.overall(self) -> Extremes {
   claim if @is_in_order() { result.are_of(@items()) }
 
   proof if @is_in_order() { the_top_has_the_extremes(self) }
   @extremes_at(0)
 }
 
-fn JobHeap.peek(self) -> read Job? { (try @places.first()).job }
+internal fn JobHeap.peek(self) -> read Job? { (try @places.first()).job }
 
-fn JobHeap.push(edit self, take job: Job) {
+internal fn JobHeap.push(edit self, take job: Job) {
   claim if (old self).is_in_order() { @is_in_order() }
   claim is_permutation(@items(), (old self).items() + [old job])
 
@@ -43,12 +49,12 @@ fn JobHeap.push(edit self, take job: Job) {
   @rise(@places.size - 1)
 }
 
-fn JobHeap.pop(edit self) -> Job? {
+internal fn JobHeap.pop(edit self) -> Job? {
   claim if (old self).is_in_order() {
     @is_in_order() and identical(result, (old self).items().first())
   }
 
-  claim (result is none) == (old @places).is_empty()
+  claim (result is none) == ((old self).size() == 0)
   claim is_permutation(
     if result is some(job) { @items() + [job] } else { @items() },
     (old self).items(),
@@ -62,8 +68,8 @@ fn JobHeap.pop(edit self) -> Job? {
 }
 
 // Returns the first job, and puts this one in the heap instead.
-fn JobHeap.replace_first(edit self, take job: Job) -> Job {
-  require @places.size > 0
+internal fn JobHeap.replace_first(edit self, take job: Job) -> Job {
+  require @size() > 0
 
   claim if (old self).is_in_order() { @is_in_order() }
   claim identical(result, (old self).items()[0])
@@ -89,21 +95,28 @@ fn JobHeap.replace_first(edit self, take job: Job) -> Job {
   first
 }
 
-fn JobHeap.into_list(take self) -> List<Job> {
-  claim identical(result, (old self).items())
+// These two add to a list, in no particular order.
+internal fn JobHeap.add_reports_to(self, edit reports: List<Report>) {
+  claim reports == old reports + @items().map(job => job.report())
 
-  var jobs = List<Job>()
-  jobs.reserve(@places.size + 1)  // A lane adds its first job.
+  for at, place in @places {
+    invariant reports == old reports + @items()[..at].map(job => job.report())
+
+    reports.push(place.job.report())
+  }
+}
+
+internal fn JobHeap.move_jobs_to(take self, edit jobs: List<Job>) {
+  claim identical(jobs, old jobs + (old self).items())
+
   for at, place in take @places {
-    invariant identical(jobs, (old self).items()[..at])
+    invariant identical(jobs, old jobs + (old self).items()[..at])
 
     jobs.push(take place.job)
   }
-
-  jobs
 }
 
-fn JobHeap.shrink_to_fit(edit self) { @places.shrink_to_fit() }
+internal fn JobHeap.shrink_to_fit(edit self) { @places.shrink_to_fit() }
 
 // Moves a new job up to its place.
 fn JobHeap.rise(edit self, start: Size) {
@@ -196,9 +209,11 @@ fn JobHeap.extremes_at(self, at: Int) -> Extremes { @places.get(at)?.extremes el
 
 // The claims use these definitions, which are never compiled.
 
-spec fn JobHeap.items(self) -> [Job] { @places.map(place => place.job) }
+internal spec fn JobHeap.items(self) -> [Job] { @places.map(place => place.job) }
 
-spec fn JobHeap.is_in_order(self) -> Bool { is_heap(@items(), goes_before) and @is_fresh() }
+internal spec fn JobHeap.is_in_order(self) -> Bool {
+  is_heap(@items(), goes_before) and @is_fresh()
+}
 
 // Whether these are just the extremes of the jobs.
 spec fn Extremes.are_of(self, jobs: [Job]) -> Bool {
@@ -207,7 +222,7 @@ spec fn Extremes.are_of(self, jobs: [Job]) -> Bool {
     and (@lowest_ceiling == Int.max_value() or any job in jobs { job.ceiling() == @lowest_ceiling })
 }
 
-spec fn is_most_steps(most: Int, jobs: [Job]) -> Bool {
+internal spec fn is_most_steps(most: Int, jobs: [Job]) -> Bool {
   (every job in jobs { job.steps() <= most })
     and (most == -1 or any job in jobs { job.steps() == most })
 }

@@ -8,13 +8,18 @@
 // thinly that nothing finished.
 //
 // A Receiver's frames may be urgent. Those go ahead of the others, as far as lanes.stet allows.
+//
+// The queue has layers, each of which only uses the next: lanes.stet chooses between two lanes,
+// lane.stet keeps one in order, and job_heap.stet holds all but its first job. job.stet has the
+// order itself.
 
-part job_heap, lanes, proofs/job_heap, proofs/scheduler
+part proofs/scheduler
 
 import ./code { Code }
 import ./decoder { BadFrameSize, Decoder }
 import ./frame
-import ./job { Job, Report, goes_before }
+import ./job { Job, Report }
+import ./lanes { Choice, Lanes }
 import ./metric { Metric }
 import ./rota { Progress, Rota, Slot }
 import ./search { after_in_parts, max_steps, was_unfinished }
@@ -24,7 +29,7 @@ pub type StepsPerBit = u16 where it >= 1
 
 pub type Scheduler {
   internal readonly steps_per_bit: StepsPerBit,
-  waiting: Lanes = Lanes {},
+  waiting: Lanes,
 
   // How many frames have been added.
   pub readonly next_id: Size = 0,
@@ -51,7 +56,7 @@ pub fn Scheduler.new(steps_per_bit: StepsPerBit = 4) -> Scheduler {
   claim result.steps_per_bit == steps_per_bit
   claim result.plan.slots.size == 0 and result.plan.finished.size == 0
 
-  Scheduler { steps_per_bit }
+  Scheduler { steps_per_bit, waiting: Lanes.new() }
 }
 
 // Queues a frame and returns its id. Ids count up from 0.
@@ -155,9 +160,10 @@ pub fn Scheduler.run(edit self, budget: Size) -> List<Report> {
 
     spec lanes = @waiting
     choice = @waiting.choose()
-    edit lane = if choice.is_urgent { @waiting.urgent } else { @waiting.others }
+    edit lane = @waiting.lane(choice.is_urgent)
     edit job = lane.first else break
     spec before = job
+    prove before.has_come_from(@starts)  // Without this, the lemma below takes a long search.
     taken = job.take_turn(min(left, choice.limit))
     spec turned = job
     left -= taken
@@ -222,7 +228,7 @@ pub fn Scheduler.give_up(edit self, min_steps: Size = 0) -> List<Report> {
   if @waiting.most_steps() < min_steps { return [] }
 
   var dropped = List<Report>()
-  jobs = replace(edit @waiting, Lanes {}).into_list()
+  jobs = @waiting.take_all()
   spec all_jobs = jobs
   for at, job in take jobs {
     invariant total_steps(dropped) + @waiting_steps() == all_jobs[..at].sum(job => job.steps())

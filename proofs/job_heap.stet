@@ -1,6 +1,6 @@
 // Why the top of the heap has the extremes of all its jobs.
 
-part of scheduler
+part of job_heap
 
 proof fn the_top_has_the_extremes(heap: JobHeap) {
   require heap.is_fresh()

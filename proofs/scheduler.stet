@@ -25,13 +25,9 @@ spec fn slot_of(job: Job, starts: [Decoder]) -> Slot? {
   }
 }
 
-spec fn Lanes.lane(self, is_urgent: Bool) -> Lane {
-  if is_urgent { @urgent } else { @others }
-}
-
 // All the jobs but the first of this lane.
-spec fn Lanes.without_first(self, is_urgent: Bool) -> [Job] {
-  @lane(is_urgent).rest.items() + @lane(not is_urgent).items()
+spec fn without_first(lanes: Lanes, is_urgent: Bool) -> [Job] {
+  lanes.lane(is_urgent).behind_first() + lanes.lane(not is_urgent).items()
 }
 
 proof fn a_slot_has_its_job(jobs: [Job], slots: [Slot?], starts: [Decoder], id: Int) {
@@ -116,9 +112,19 @@ proof fn the_chosen_job_is_next(
   } else if lanes.urgent.first is some(urgent) {
     a_first_job_is_first_of_its_urgency(lanes, urgent, plan, starts)
 
-    popping_empties_a_slot(job, lanes.items(), lanes.without_first(false), plan.slots, starts)
-    unfold agree(lanes.without_first(false), plan.slots.with_item_at(job.id, none), starts)
-    prove every behind in lanes.others.rest.items() {
+    popping_empties_a_slot(
+      job,
+      lanes.items(),
+      without_first(lanes, is_urgent: false),
+      plan.slots,
+      starts,
+    )
+    unfold agree(
+      without_first(lanes, is_urgent: false),
+      plan.slots.with_item_at(job.id, none),
+      starts,
+    )
+    prove every behind in lanes.others.behind_first() {
       behind.id < later.slots.size and identical(later.slots[behind.id], slot_of(behind, starts))
     }
 
@@ -226,7 +232,7 @@ proof fn an_iteration_follows_the_rota(
   require later_lanes.lane(choice.is_urgent).is_in_order()
   require is_permutation(
     later_lanes.lane(choice.is_urgent).items(),
-    if has_left { lane.rest.items() } else { lane.rest.items() + [turned] },
+    if has_left { lane.behind_first() } else { lane.behind_first() + [turned] },
   )
 
   claim later_lanes.is_in_order()
@@ -246,7 +252,7 @@ proof fn an_iteration_follows_the_rota(
       == jobs.count(job => job.id == id)
   }
 
-  others = lanes.without_first(choice.is_urgent)
+  others = without_first(lanes, choice.is_urgent)
   prove is_permutation(others + [before], jobs)
   prove is_permutation(later_jobs, if has_left { others } else { others + [turned] })
   prove jobs.sum(job => job.steps()) == others.sum(job => job.steps()) + before.steps()
