@@ -90,3 +90,9 @@ internal spec fn Job.has_had_a_turn_since(self, before: Job) -> Bool {
       == (if @steps() == before.turn_end { @steps() + @turn_size } else { before.turn_end })
     and identical(some(@decoder.search), before.decoder.search.after(@steps() - before.steps()))
 }
+
+// Whether this is the most steps that any of the jobs has had, or -1 if there are none.
+internal spec fn is_most_steps(most: Int, jobs: [Job]) -> Bool {
+  (every job in jobs { job.steps() <= most })
+    and (most == -1 or any job in jobs { job.steps() == most })
+}

@@ -7,7 +7,7 @@
 
 part proofs/job_heap
 
-import ./job { Job, Report, goes_before }
+import ./job { Job, Report, goes_before, is_most_steps }
 
 // The places below `at` are `2 * at + 1` and `2 * at + 2`.
 internal type JobHeap { places: List<Place> }
@@ -220,11 +220,6 @@ spec fn Extremes.are_of(self, jobs: [Job]) -> Bool {
   is_most_steps(@most_steps, jobs)
     and (every job in jobs { @lowest_ceiling <= job.ceiling() })
     and (@lowest_ceiling == Int.max_value() or any job in jobs { job.ceiling() == @lowest_ceiling })
-}
-
-internal spec fn is_most_steps(most: Int, jobs: [Job]) -> Bool {
-  (every job in jobs { job.steps() <= most })
-    and (most == -1 or any job in jobs { job.steps() == most })
 }
 
 // Whether every place's extremes are up to date.

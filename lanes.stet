@@ -1,11 +1,10 @@
 // The jobs that are waiting, and which of them goes next.
 //
-// The claims here say "if the jobs were in order". A `proved require` would be shorter, but one
-// that calls ordinary code stops a user's program from proving `must not panic`, as test/add.sh
-// shows.
+// The claims here, and in the layers below, say "if the jobs were in order". A `proved require`
+// would be shorter, but one that calls ordinary code stops a user's program from proving
+// `must not panic`, as test/add.sh shows.
 
-import ./job { Job, Report }
-import ./job_heap { is_most_steps }
+import ./job { Job, Report, is_most_steps }
 import ./lane { Lane }
 import ./search { max_steps }
 
