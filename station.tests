@@ -1,6 +1,6 @@
 // A plain version of a Receiver, written from the rules in README.md. It keeps the whole pass, and
-// notes each sync word as soon as it's heard. Keep it independent of kind.stet, finder.stet and
-// receiver.stet.
+// notes each sync word as soon as it's heard. Keep it independent of kind.stet, finder.stet,
+// readying.stet and receiver.stet.
 
 import random
 import ./channel { Channel }
