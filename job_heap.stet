@@ -99,21 +99,13 @@ internal fn JobHeap.replace_first(edit self, take job: Job) -> Job {
 internal fn JobHeap.add_reports_to(self, edit reports: List<Report>) {
   claim reports == old reports + @items().map(job => job.report())
 
-  for at, place in @places {
-    invariant reports == old reports + @items()[..at].map(job => job.report())
-
-    reports.push(place.job.report())
-  }
+  for place in @places { reports.push(place.job.report()) }
 }
 
 internal fn JobHeap.move_jobs_to(take self, edit jobs: List<Job>) {
   claim identical(jobs, old jobs + (old self).items())
 
-  for at, place in take @places {
-    invariant identical(jobs, old jobs + (old self).items()[..at])
-
-    jobs.push(take place.job)
-  }
+  for place in take @places { jobs.push(take place.job) }
 }
 
 internal fn JobHeap.shrink_to_fit(edit self) { @places.shrink_to_fit() }
@@ -129,7 +121,6 @@ fn JobHeap.rise(edit self, start: Size) {
 
   var at = start
   while at > 0 {
-    invariant at < @places.size and is_permutation(@items(), (old self).items())
     invariant if was_ready { @is_fresh_except(at) and may_rise(@items(), at) }
     decreases at
 
@@ -154,7 +145,6 @@ fn JobHeap.refresh_upward(edit self, start: Size) {
 
   var at = start
   while at > 0 {
-    invariant at < @places.size and identical(@items(), (old self).items())
     invariant if (old self).is_fresh_except(start) { @is_fresh_except(at) }
     decreases at
 

@@ -147,14 +147,19 @@ pub fn Scheduler.run(edit self, budget: Size) -> List<Report> {
     invariant left <= budget and @spent == old @spent + budget - left
     invariant total_steps(finished) + @waiting_steps() == (old self).waiting_steps() + budget - left
 
-    // No frame has been lost, and the lanes and the reports have kept up with the plain scheduler.
+    // No frame has been lost.
     invariant every id: Int {
       times_reported(finished, id) + @times_waiting(id) == (old self).times_waiting(id)
     }
 
+    // Each report so far is true of its frame.
     invariant every report in finished { report.is_true(@starts) }
+
+    // The lanes hold just the plain scheduler's frames.
     invariant @waiting.is_in_order() and agree(@waiting.items(), @plan.slots, @starts)
     invariant identical(@plan, (old @plan).after(budget - left)) and @spent == @plan.spent
+
+    // The same frames have finished in both, in the same order.
     invariant @plan.finished == old @plan.finished + progress(finished)
     decreases left
 

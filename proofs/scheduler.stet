@@ -100,7 +100,6 @@ proof fn the_chosen_job_is_next(
   a_first_job_is_first_of_its_urgency(lanes, job, plan, starts)
   prove job.is_urgent == choice.is_urgent
   prove later.is_first_of_its_urgency(job.id)
-  unfold agree(lanes.items(), plan.slots, starts)
   if choice.is_urgent {
     prove every other in 0..plan.slots.size {
       if plan.slots[other] is some(waiting) and not waiting.is_urgent {
@@ -117,11 +116,6 @@ proof fn the_chosen_job_is_next(
       lanes.items(),
       without_first(lanes, is_urgent: false),
       plan.slots,
-      starts,
-    )
-    unfold agree(
-      without_first(lanes, is_urgent: false),
-      plan.slots.with_item_at(job.id, none),
       starts,
     )
     prove every behind in lanes.others.behind_first() {
